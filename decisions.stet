@@ -7,3 +7,4 @@ import ./fraction
 
 pub type Fraction = fraction.Fraction
 pub type ZeroDenominator = fraction.ZeroDenominator
+pub type NotAFraction = fraction.NotAFraction

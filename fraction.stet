@@ -1,6 +1,7 @@
 // Exact fractions of any size, for payoffs and probabilities.
 
-import big { Integer }
+import big { Integer, Nat }
+import system
 
 // A fraction is kept in lowest terms, so `==` compares values.
 pub type Fraction { pub readonly numerator: Integer, pub readonly denominator: Integer }
@@ -84,3 +85,56 @@ fn divide_exactly(n: Integer, divisor: Integer) -> Integer {
   if not division.remainder.is_zero() { panic("a common divisor leaves no remainder") }
   division.quotient
 }
+
+// Prints as -3/4, or as 12 if it's whole. `parse` reads both back.
+pub Fraction is Shown {
+  fn text(self) -> Text {
+    if @denominator.to_int() == 1 { "{@numerator}" } else { "{@numerator}/{@denominator}" }
+  }
+}
+
+// Returns the value as a decimal with this many places. Halves are rounded away from zero.
+pub fn Fraction.to_fixed(self, places: Size) -> Text {
+  units = @numerator.mul(power_of_ten(places)).div_rounded(@denominator, :half_up)
+    else panic("a denominator isn't zero")
+  var text = units.magnitude.decimal().pad_start(places + 1, '0')
+  if places > 0 { text.insert(text.size - places, ".") }
+  if units.negative { "-{text}" } else { text }
+}
+
+// Returns the nearest float, or none if the value is too large for one.
+pub fn Fraction.to_float(self) -> F64? { @numerator.divide_to_float(@denominator) }
+
+pub data NotAFraction { text: Text }
+
+pub NotAFraction is Shown {
+  fn text(self) -> Text { "\"{@text}\" isn't a number such as 12, -0.75, 3/4 or 7.5%" }
+}
+
+// Reads a whole number, a decimal, a ratio or a percentage, as in 12, -0.75, 3/4 and 7.5%.
+pub fn Fraction.parse(text: Str) -> Fraction fails NotAFraction {
+  is_negative = text.starts_with("-")
+  unsigned = if is_negative { text.trim_prefix("-") } else { text.trim_prefix("+") }
+  (top, bottom) = parse_unsigned(unsigned) else fail NotAFraction { text }
+  Fraction.from_big(if is_negative { top.neg() } else { top }, bottom) catch _ {
+    fail NotAFraction { text }
+  }
+}
+
+// Returns a numerator and a denominator.
+fn parse_unsigned(text: Str) -> (Integer, Integer)? {
+  if text.cut('/') is (top, some(bottom)) {
+    return (try parse_digits(top), try parse_digits(bottom))
+  }
+
+  (whole, after_point) = text.trim_suffix("%").cut('.')
+  decimals = after_point else ""
+  places = decimals.size + if text.ends_with("%") { 2 } else { 0 }
+  (try parse_digits(whole + decimals), power_of_ten(places))
+}
+
+fn parse_digits(text: Str) -> Integer? {
+  (try Nat.parse_decimal(text, system.no_limit)).to_integer()
+}
+
+fn power_of_ten(exponent: Size) -> Integer { Integer.from_int(10).pow(exponent) }

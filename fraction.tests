@@ -40,3 +40,64 @@ test "numbers can outgrow an Int" {
   tiny = Fraction(1, Int.max_value())
   expect lowest.add(tiny.mul(tiny)).compare(lowest) == 1
 }
+
+expect Fraction.parse("12") == Fraction.whole(12)
+expect Fraction.parse("-0.75") == Fraction(-3, 4)
+expect Fraction.parse("+6/8") == Fraction(3, 4)
+expect Fraction.parse(".5") == Fraction(1, 2)
+expect Fraction.parse("7.5%") == Fraction(3, 40)
+expect Fraction.parse("-0") == Fraction.whole(0)
+expect Fraction.parse("0.1").add(Fraction.parse("0.2")) == Fraction.parse("0.3")
+
+test "text that isn't a number is refused" {
+  text = each(
+    "",
+    "-",
+    ".",
+    "%",
+    "1/0",
+    "1/",
+    "/2",
+    "1/-2",
+    "1/2/3",
+    "1.5/2",
+    "1/2%",
+    "1.2.3",
+    "--1",
+    "-+1",
+    "5%%",
+    " 1",
+    "1,000",
+    "1e3",
+    "½",
+  )
+  expect Fraction.parse(text) fails NotAFraction { .. }
+}
+
+test "any text is either read or refused" (text: Text) {
+  number = Fraction.parse(text) catch e {
+    expect e.text == text
+    return
+  }
+
+  expect Fraction.parse("{number}") == number
+}
+
+test "a fraction reads back from its text" (top: Int, bottom: Positive) {
+  number = Fraction(top, bottom)
+  expect Fraction.parse("{number}") == number
+}
+
+test "a number can have any count of digits" {
+  digits = "7".repeat(6000)
+  expect "{Fraction.parse(digits)}" == digits
+  expect Fraction.parse(digits).to_float() is none
+}
+
+expect "{Fraction(6, -8)} {Fraction(24, 2)}" == "-3/4 12"
+expect Fraction(2, 3).to_fixed(2) == "0.67"
+expect Fraction(-1, 40).to_fixed(2) == "-0.03"
+expect Fraction(-1, 1000).to_fixed(2) == "0.00"
+expect Fraction(25, 2).to_fixed(0) == "13"
+expect Fraction.whole(120).to_fixed(1) == "120.0"
+expect Fraction(-3, 4).to_float() == -0.75
