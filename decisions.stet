@@ -3,6 +3,8 @@
 
 pub module
 
+part plan
+
 import ./fraction
 
 pub type Fraction = fraction.Fraction

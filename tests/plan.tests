@@ -1,0 +1,47 @@
+import decisions { Fraction, Tree }
+import ./model
+import ./samples { event, option, pump }
+
+test "the pump is tested, and repaired only if it's sound" {
+  plan = pump().best_plan()
+  expect plan.choice_after([]) == "test"
+  expect plan.choice_after(["test", "sound"]) == "repair"
+  expect plan.choice_after(["test", "worn"]) == "replace"
+  expect "{plan}" == "choose test\nif sound:\n  choose repair\nif worn:\n  choose replace"
+}
+
+test "a plan has no choice where it never goes, or where chance decides" {
+  plan = pump().best_plan()
+  expect plan.choice_after(["repair"]) is none
+  expect plan.choice_after(["replace", "sound"]) is none
+  expect plan.choice_after(["test"]) is none
+  expect plan.choice_after(["test", "missing"]) is none
+  expect plan.choice_after(["test", "worn", "replace"]) is none
+}
+
+test "a tie goes to the earlier option" {
+  sure = option("sure", "1/3")
+  gamble = option("gamble", "0", Tree.chance([event("win", "1/3", "1"), event("lose", "2/3", "0")]))
+  worse = option("worse", "0")
+  expect Tree.choice([worse, sure, gamble]).best_plan().choice_after([]) == "sure"
+  expect Tree.choice([worse, gamble, sure]).best_plan().choice_after([]) == "gamble"
+}
+
+test "a lead that's too small for a float still wins" {
+  tree = Tree.choice([option("a", "1"), option("b", "1.000000000000000000000000000001")])
+  expect tree.best_plan() == :choose("b", :done)
+}
+
+test "nothing is planned after an event that can't happen" {
+  tree = Tree.chance([event("never", "0", "0", pump()), event("always", "1", "0")])
+  expect tree.best_plan() is :wait([first, _]) and first.plan == :impossible
+  expect "{tree.best_plan()}" == "nothing to choose"
+}
+
+test "the plan is the first of the best, among all plans" (seed: u64) {
+  sketch = model.random_sketch(seed)
+  best = model.winner(sketch.candidates(), candidate => candidate.worth())
+  tree = sketch.tree()
+  expect tree.best_plan() == best.plan
+  expect tree.expected_payoff == Fraction(best.worth(), model.certain)
+}
