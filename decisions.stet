@@ -3,7 +3,7 @@
 
 pub module
 
-part plan
+part plan, outcomes
 
 import ./fraction
 
