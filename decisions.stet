@@ -3,7 +3,7 @@
 
 pub module
 
-part plan, outcomes
+part plan, outcomes, what_if
 
 import ./fraction
 
