@@ -3,7 +3,7 @@
 
 pub module
 
-part plan, outcomes, what_if
+part plan, outcomes, what_if, break_even
 
 import ./fraction
 

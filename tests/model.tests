@@ -118,3 +118,24 @@ pub fn winner(candidates: [Candidate], score: fn(Candidate) -> Int) -> Candidate
   at = scores.find_where(each => each == scores.max()) else panic("every tree has a plan")
   candidates[at]
 }
+
+// The plan's worth if the payoff at `path` moved by top / bottom, times `bottom`.
+pub fn Candidate.worth_if_moved(self, path: [Text], top: Int, bottom: Int) -> Int {
+  @endings.sum(ending => {
+    is_on_the_way = ending.path.first_items(path.size) == path
+    ending.chance * (ending.payoff * bottom + if is_on_the_way { top } else { 0 })
+  })
+}
+
+// The path and the payoff of every branch, in the tree's order.
+pub fn Sketch.payoffs(self) -> List<(List<Text>, Int)> {
+  (:choice(branches) | :chance(branches)) = self else return []
+  var found = List<(List<Text>, Int)>()
+  for branch in branches {
+    here: List<Text> = [branch.label]
+    found.push((here, branch.payoff))
+    for (path, payoff) in branch.then.payoffs() { found.push((here + path, payoff)) }
+  }
+
+  found
+}

@@ -1,0 +1,178 @@
+// How far one payoff can move, with the others fixed, before a different plan wins.
+//
+// A plan either reaches a branch, with a chance that's the same for every plan that does, or never
+// gets there. So a payoff has at most one break-even point. It's below the payoff if the best plan
+// reaches the branch, and above it if not.
+
+part of decisions
+
+pub type Direction = falls | rises
+
+// The plan changes once the payoff at `path` has moved past `point`, which is `distance` away from
+// it. At the point itself two plans tie, and the one with the earlier option wins.
+// `changes_at_point` is true if that's the new one.
+pub data BreakEven {
+  path: List<Text>,
+  direction: Direction,
+  point: Fraction,
+  distance: Fraction,
+  changes_at_point: Bool,
+}
+
+// Returns true if a different plan would win with this payoff on the branch.
+pub fn BreakEven.is_passed_by(self, payoff: Fraction) -> Bool {
+  order = payoff.compare(@point)
+  if order == 0 { return @changes_at_point }
+  match @direction {
+    :falls => order < 0
+    :rises => order > 0
+  }
+}
+
+pub BreakEven is Shown {
+  fn text(self) -> Text {
+    movement = match (@direction, @changes_at_point) {
+      (:falls, true) => "falls to {@point} or below"
+      (:falls, false) => "falls below {@point}"
+      (:rises, true) => "rises to {@point} or above"
+      (:rises, false) => "rises above {@point}"
+    }
+
+    "the plan changes if {@path.join(" > ")} {movement}"
+  }
+}
+
+// Returns one payoff's break-even point, or none if the plan is the same whatever that payoff is.
+pub fn Tree.break_even(self, path: [Text]) -> BreakEven? fails NoSuchBranch {
+  var tree: read Tree = self, leeway = Leeway.unopposed
+  for depth, label in path {
+    branches = tree.branches()
+    at = branches.find_where(each => each.label == label) else break
+    leeway = leeway.into_branch(tree, at)
+    if depth == path.size - 1 { return leeway.break_even(path, branches[at].payoff) }
+    tree = branches[at].then
+  }
+
+  fail NoSuchBranch { path }
+}
+
+// Returns the break-even point of every payoff that has one, in the tree's order.
+pub fn Tree.break_evens(self) -> List<BreakEven> {
+  var path = List<Text>(), found = List<BreakEven>()
+  @add_break_evens(edit path, :unopposed, edit found)
+  found
+}
+
+fn Tree.add_break_evens(self, edit path: List<Text>, leeway: Leeway, edit found: List<BreakEven>) {
+  for at, branch in @branches() {
+    inner = leeway.into_branch(self, at)
+    path.push(branch.label)
+    if inner.break_even(path, branch.payoff) is some(break_even) { found.push(break_even) }
+    branch.then.add_break_evens(edit path, inner, edit found)
+    _ = path.pop()
+  }
+}
+
+// What options and events have in common.
+type Branch { label: Str, payoff: read Fraction, then: read Tree }
+
+fn Tree.branches(self) -> List<Branch> {
+  match @node {
+    :end => []
+    :choice(choice) =>
+      choice.options.map(each => Branch { label: each.label, payoff: each.payoff, then: each.then })
+    :chance(events) =>
+      events.map(each => Branch { label: each.label, payoff: each.payoff, then: each.then })
+  }
+}
+
+// How far the worth of a part of the tree can move before one of the choices above it changes.
+type Leeway =
+  | unopposed       // The plan comes here, and had no other option on the way.
+  | ahead(Margin)   // The plan comes here, until the worth falls by the margin.
+  | behind(Margin)  // The plan goes elsewhere, until the worth rises by the margin.
+  | unreachable     // No plan comes here, since an event on the way has probability 0.
+
+type Margin { distance: Fraction, changes_at_tie: Bool }
+
+// Works out the leeway of one of a node's branches from that of the node.
+fn Leeway.into_branch(self, tree: Tree, at: Size) -> Leeway {
+  match tree.node {
+    :end => panic("a leaf has no branches")
+    :choice(choice) => if at == choice.best {
+      @into_best(choice)
+    } else {
+      @into_other(choice, at, tree.expected_payoff)
+    }
+    :chance(events) => @into_event(events[at].probability)
+  }
+}
+
+// The best option also has to stay ahead of the runner-up.
+fn Leeway.into_best(self, choice: Choice) -> Leeway {
+  match self {
+    :unopposed => if choice.lead() is some(lead) { :ahead(lead) } else { :unopposed }
+    :ahead(margin) => if choice.lead() is some(lead) { :ahead(margin.tighter(lead)) } else { self }
+    :behind(_) | :unreachable => self
+  }
+}
+
+// Any other option has to catch up with the best one before it affects anything.
+fn Leeway.into_other(self, choice: Choice, at: Size, best_worth: Fraction) -> Leeway {
+  gap = best_worth.sub(choice.options[at].expected_payoff())
+  match self {
+    :unopposed | :ahead(_) => :behind(Margin { distance: gap, changes_at_tie: at < choice.best })
+    // The plan turned away at an earlier choice, so it's the order there that settles a tie.
+    :behind(margin) => :behind(Margin { ..margin, distance: margin.distance.add(gap) })
+    :unreachable => :unreachable
+  }
+}
+
+// The less likely an event is, the further it has to move to have the same effect.
+fn Leeway.into_event(self, probability: Fraction) -> Leeway {
+  scale = Fraction.whole(1).div(probability) else return :unreachable
+  match self {
+    :ahead(margin) => :ahead(Margin { ..margin, distance: margin.distance.mul(scale) })
+    :behind(margin) => :behind(Margin { ..margin, distance: margin.distance.mul(scale) })
+    :unopposed | :unreachable => self
+  }
+}
+
+// How far the best option is ahead of the rest, or none if it's the only one.
+fn Choice.lead(self) -> Margin? {
+  best_worth = @options[@best].expected_payoff()
+  var lead: Margin? = none
+  for at, option in @options {
+    if at == @best { continue }
+    margin = Margin {
+      distance: best_worth.sub(option.expected_payoff()),
+      changes_at_tie: at < @best,
+    }
+
+    lead = if lead is some(so_far) { so_far.tighter(margin) } else { margin }
+  }
+
+  lead
+}
+
+// Returns whichever margin is used up first.
+fn Margin.tighter(self, other: Margin) -> Margin {
+  order = @distance.compare(other.distance)
+  if order < 0 or (order == 0 and @changes_at_tie) { self } else { other }
+}
+
+fn Leeway.break_even(self, path: [Text], payoff: Fraction) -> BreakEven? {
+  (direction, point, margin) = match self {
+    :ahead(margin) => (Direction.falls, payoff.sub(margin.distance), margin)
+    :behind(margin) => (Direction.rises, payoff.add(margin.distance), margin)
+    :unopposed | :unreachable => return none
+  }
+
+  BreakEven {
+    path,
+    direction,
+    point,
+    distance: margin.distance,
+    changes_at_point: margin.changes_at_tie,
+  }
+}
