@@ -22,7 +22,7 @@ fn Tree.add_outcomes(
   edit found: List<Outcome>,
 ) {
   match @node {
-    :end => found.push(Outcome { path, payoff, probability })
+    :end => found.push(Outcome { path, payoff, probability: copy probability })
     :choice(choice) => {
       option = choice.options[choice.best]
       path.push(option.label)
@@ -51,6 +51,8 @@ pub fn Tree.spread(self) -> List<Share> { spread_of(@outcomes()) }
 
 // A merge sort that combines equal payoffs as they meet.
 fn spread_of(outcomes: [Outcome]) -> List<Share> {
+  decreases outcomes.size
+
   match outcomes {
     [] => []
     [only] => [Share { payoff: only.payoff, probability: only.probability }]

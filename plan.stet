@@ -49,22 +49,25 @@ pub fn Plan.choice_after(self, path: [Text]) -> Text? {
 // further choice is left out.
 pub Plan is Shown {
   fn text(self) -> Text {
-    var lines = List<Text>()
+    var lines = List<Line>()
     @add_lines(0, edit lines)
-    if lines.is_empty() { "nothing to choose" } else { lines.join("\n") }
+    if lines.is_empty() { return "nothing to choose" }
+    lines.map(line => "  ".repeat(line.depth) + line.text).join("\n")
   }
 }
 
-fn Plan.add_lines(self, depth: Size, edit lines: List<Text>) {
+type Line { depth: Size, text: Text }
+
+fn Plan.add_lines(self, depth: Size, edit lines: List<Line>) {
   match self {
     :done | :impossible => {}
     :choose(label, rest) => {
-      lines.push("{"  ".repeat(depth)}choose {label}")
+      lines.push(Line { depth, text: "choose {label}" })
       rest.add_lines(depth, edit lines)
     }
     :wait(responses) => for response in responses {
       start = lines.size
-      lines.push("{"  ".repeat(depth)}if {response.event}:")
+      lines.push(Line { depth, text: "if {response.event}:" })
       response.plan.add_lines(depth + 1, edit lines)
       if lines.size == start + 1 { lines.truncate(start) }
     }

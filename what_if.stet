@@ -10,13 +10,13 @@ pub NoSuchBranch is Shown {
 }
 
 // Returns the tree with one branch's payoff replaced.
-pub fn Tree.with_payoff(take self, path: [Text], payoff: Fraction) -> Tree fails NoSuchBranch {
+pub fn Tree.with_payoff(take self, path: [Text], take payoff: Fraction) -> Tree fails NoSuchBranch {
   @refolded(path, payoff) catch _ { panic("a payoff has no bearing on whether a node is valid") }
     else fail NoSuchBranch { path }
 }
 
 // Only the nodes on the path are folded again. Returns none if the path leads nowhere.
-fn Tree.refolded(take self, path: [Text], payoff: Fraction) -> Tree? fails Refusal {
+fn Tree.refolded(take self, path: [Text], take payoff: Fraction) -> Tree? fails Refusal {
   label = try path.first()
   match take @node {
     :end => none
