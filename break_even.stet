@@ -31,14 +31,14 @@ pub fn BreakEven.is_passed_by(self, payoff: Fraction) -> Bool {
 
 pub BreakEven is Shown {
   fn text(self) -> Text {
-    movement = match (@direction, @changes_at_point) {
-      (:falls, true) => "falls to {@point} or below"
-      (:falls, false) => "falls below {@point}"
-      (:rises, true) => "rises to {@point} or above"
-      (:rises, false) => "rises above {@point}"
+    amounts = match (@direction, @changes_at_point) {
+      (:falls, true) => "{@point} or less"
+      (:falls, false) => "less than {@point}"
+      (:rises, true) => "{@point} or more"
+      (:rises, false) => "more than {@point}"
     }
 
-    "the plan changes if {@path.join(" > ")} {movement}"
+    "the plan changes if {@path.join(" > ")} pays {amounts}"
   }
 }
 
@@ -64,10 +64,14 @@ pub fn Tree.break_evens(self) -> List<BreakEven> {
 }
 
 fn Tree.add_break_evens(self, edit path: List<Text>, leeway: Leeway, edit found: List<BreakEven>) {
+  claim terminates
+
   for at, branch in @branches() {
     inner = leeway.into_branch(self, at)
     path.push(branch.label)
     if inner.break_even(path, branch.payoff) is some(break_even) { found.push(break_even) }
+
+    // allow(deep-input): This goes only as deep as the tree, like the other walks.
     branch.then.add_break_evens(edit path, inner, edit found)
     _ = path.pop()
   }

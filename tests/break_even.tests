@@ -23,22 +23,22 @@ test "the test is worth taking until it costs 180" {
 test "the nearest change counts, wherever in the plan it is" {
   // At -5000 a sound pump is replaced, but at -4000 the test has already stopped paying.
   expect described(pump(), ["test", "sound", "repair", "breaks"])
-    == "test > sound > repair > breaks falls to -4000 or below"
+    == "test > sound > repair > breaks pays -4000 or less"
 
   // At -1380 a worn pump is repaired, but at -1160 it's no longer tested.
   expect described(pump(), ["test", "worn", "replace"])
-    == "test > worn > replace falls to -1160 or below"
+    == "test > worn > replace pays -1160 or less"
 }
 
 test "a payoff off the plan has to rise" {
-  expect described(pump(), ["replace"]) == "replace rises to -770 or above"
-  expect described(pump(), ["test", "worn", "repair"]) == "test > worn > repair rises above 80"
+  expect described(pump(), ["replace"]) == "replace pays -770 or more"
+  expect described(pump(), ["test", "worn", "repair"]) == "test > worn > repair pays more than 80"
 }
 
 test "of two tied options, any gain for the second changes the plan" {
   tree = Tree.choice([option("a", "5"), option("b", "5")])
-  expect described(tree, ["a"]) == "a falls below 5"
-  expect described(tree, ["b"]) == "b rises above 5"
+  expect described(tree, ["a"]) == "a pays less than 5"
+  expect described(tree, ["b"]) == "b pays more than 5"
 }
 
 test "a payoff that every plan risks, or that none does, has no break-even point" {
