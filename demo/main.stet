@@ -1,0 +1,43 @@
+// A pump is failing. Should we replace it, repair it, or pay for a test first?
+import decisions { Event, Fraction, Option, Tree }
+
+fn replace_pump() -> Option { Option { label: "replace", payoff: Fraction.whole(-900) } }
+
+// A repair is cheaper, but if it doesn't hold, the emergency that follows costs far more.
+fn repair_pump(chance_of_holding: Fraction) -> Option {
+  chance_of_breaking = Fraction.whole(1).sub(chance_of_holding)
+  result = Tree.chance([
+    Event { label: "holds", probability: chance_of_holding },
+    Event { label: "breaks", probability: chance_of_breaking, payoff: Fraction.whole(-1400) },
+  ])
+
+  Option { label: "repair", payoff: Fraction.whole(-400), then: result }
+}
+
+fn test_pump() -> Option {
+  if_sound = Tree.choice([replace_pump(), repair_pump(Fraction(9, 10))])
+  if_worn = Tree.choice([replace_pump(), repair_pump(Fraction(3, 10))])
+  finding = Tree.chance([
+    Event { label: "sound", probability: Fraction(1, 2), then: if_sound },
+    Event { label: "worn", probability: Fraction(1, 2), then: if_worn },
+  ])
+
+  Option { label: "test", payoff: Fraction.whole(-50), then: finding }
+}
+
+fn main() {
+  tree = Tree.choice([replace_pump(), repair_pump(Fraction(3, 5)), test_pump()])
+  Console.print("The best plan is expected to pay {tree.expected_payoff.to_fixed(2)}:")
+  Console.print("{tree.best_plan()}")
+
+  Console.print("\nHow it can end:")
+  for outcome in tree.outcomes() {
+    Console.print("{outcome.probability} for {outcome.payoff}: {outcome.path.join(" > ")}")
+  }
+
+  Console.print("\nBreak-even points:")
+  for break_even in tree.break_evens() { Console.print("{break_even}") }
+
+  Console.print("\nIf the test cost 200:")
+  Console.print("{tree.with_payoff(["test"], Fraction.whole(-200)).best_plan()}")
+}
