@@ -1,0 +1,230 @@
+// The rational numbers of mathematics, and their laws. Claims are written in these terms, and
+// nothing here is compiled.
+
+pub spec data Rational { top: Int, bottom: Int }
+  where bottom > 0 and lowest_terms(top, bottom) == (top, bottom)
+
+// Euclid's algorithm, as a continued fraction.
+pub spec fn lowest_terms(top: Int, bottom: Int) -> (Int, Int) {
+  opaque
+
+  require bottom > 0
+  decreases bottom
+  claim result.1 > 0 and result.0 * bottom == top * result.1
+
+  whole = top.floor_div(bottom)
+  rest = top - whole * bottom
+  if rest == 0 { return (whole, 1) }
+  (over, under) = lowest_terms(bottom, rest)
+  (whole * over + under, over)
+}
+
+proof fn lowest_terms_are_unique(a: Int, b: Int, c: Int, d: Int) {
+  require b > 0, d > 0, a * d == c * b
+  decreases b
+  claim lowest_terms(a, b) == lowest_terms(c, d)
+
+  whole = a.floor_div(b)
+  scaling_keeps_order(0, a - whole * b, d)
+  scaling_keeps_order(a - whole * b, b, d)
+  prove (a - whole * b) * d == (c - whole * d) * b
+  scaling_keeps_order(0, c - whole * d, b)
+  scaling_keeps_order(c - whole * d, d, b)
+  prove 0 <= c - whole * d < d
+  prove c.floor_div(d) == whole
+  if a != whole * b { lowest_terms_are_unique(b, a - whole * b, d, c - whole * d) }
+  unfold lowest_terms(a, b)
+  unfold lowest_terms(c, d)
+}
+
+pub spec fn ratio(top: Int, bottom: Int) -> Rational {
+  opaque
+
+  require bottom > 0
+  claim (result.top, result.bottom) == lowest_terms(top, bottom)
+  claim result.top * bottom == top * result.bottom
+
+  lowest = lowest_terms(top, bottom)
+  proof lowest_terms_are_unique(lowest.0, lowest.1, top, bottom)
+  Rational { top: lowest.0, bottom: lowest.1 }
+}
+
+pub spec fn zero() -> Rational {
+  claim result.top == 0 and result.bottom == 1
+
+  ratio(0, 1)
+}
+
+pub spec fn one() -> Rational {
+  claim result.top == 1 and result.bottom == 1
+
+  ratio(1, 1)
+}
+
+pub spec fn Rational.plus(self, other: Rational) -> Rational {
+  opaque
+  ratio(@top * other.bottom + other.top * @bottom, @bottom * other.bottom)
+}
+
+pub spec fn Rational.times(self, other: Rational) -> Rational {
+  opaque
+  ratio(@top * other.top, @bottom * other.bottom)
+}
+
+pub spec fn Rational.at_most(self, other: Rational) -> Bool {
+  opaque
+  @top * other.bottom <= other.top * @bottom
+}
+
+pub spec fn Rational.less_than(self, other: Rational) -> Bool { not other.at_most(self) }
+
+// Any numerator and denominator can stand for their ratio, in lowest terms or not.
+
+pub proof fn equal_ratios(a: Int, b: Int, c: Int, d: Int) {
+  require b > 0, d > 0, a * d == c * b
+  claim ratio(a, b) == ratio(c, d)
+
+  lowest_terms_are_unique(a, b, c, d)
+}
+
+pub proof fn sum_of_ratios(a: Int, b: Int, c: Int, d: Int) {
+  require b > 0, d > 0
+  claim ratio(a, b).plus(ratio(c, d)) == ratio(a * d + c * b, b * d)
+
+  x = ratio(a, b)
+  y = ratio(c, d)
+  multiply_both_sides(x.top * b, a * x.bottom, y.bottom * d)
+  multiply_both_sides(y.top * d, c * y.bottom, x.bottom * b)
+  equal_ratios(x.top * y.bottom + y.top * x.bottom, x.bottom * y.bottom, a * d + c * b, b * d)
+}
+
+pub proof fn product_of_ratios(a: Int, b: Int, c: Int, d: Int) {
+  require b > 0, d > 0
+  claim ratio(a, b).times(ratio(c, d)) == ratio(a * c, b * d)
+
+  x = ratio(a, b)
+  y = ratio(c, d)
+  multiply_both_sides(x.top * b, a * x.bottom, y.top * d)
+  multiply_both_sides(y.top * d, c * y.bottom, a * x.bottom)
+  equal_ratios(x.top * y.top, x.bottom * y.bottom, a * c, b * d)
+}
+
+pub proof fn order_of_ratios(a: Int, b: Int, c: Int, d: Int) {
+  require b > 0, d > 0
+  claim ratio(a, b).at_most(ratio(c, d)) == (a * d <= c * b)
+
+  x = ratio(a, b)
+  y = ratio(c, d)
+  multiply_both_sides(x.top * b, a * x.bottom, y.bottom * d)
+  multiply_both_sides(y.top * d, c * y.bottom, x.bottom * b)
+  scaling_keeps_order(x.top * y.bottom, y.top * x.bottom, b * d)
+  scaling_keeps_order(a * d, c * b, x.bottom * y.bottom)
+}
+
+proof fn is_a_ratio(x: Rational) { claim x == ratio(x.top, x.bottom) }
+
+// The laws of arithmetic.
+
+pub proof fn identities(x: Rational) {
+  claim x.plus(zero()) == x and zero().plus(x) == x
+  claim x.times(one()) == x and one().times(x) == x
+  claim x.times(zero()) == zero() and zero().times(x) == zero()
+
+  is_a_ratio(x)
+  equal_ratios(0, x.bottom, 0, 1)
+}
+
+pub proof fn commutes(x: Rational, y: Rational) {
+  claim x.plus(y) == y.plus(x) and x.times(y) == y.times(x)
+}
+
+pub proof fn sum_associates(x: Rational, y: Rational, z: Rational) {
+  claim x.plus(y).plus(z) == x.plus(y.plus(z))
+
+  is_a_ratio(x)
+  is_a_ratio(z)
+  sum_of_ratios(x.top * y.bottom + y.top * x.bottom, x.bottom * y.bottom, z.top, z.bottom)
+  sum_of_ratios(x.top, x.bottom, y.top * z.bottom + z.top * y.bottom, y.bottom * z.bottom)
+  unfold x.plus(y)
+  unfold y.plus(z)
+}
+
+pub proof fn product_associates(x: Rational, y: Rational, z: Rational) {
+  claim x.times(y).times(z) == x.times(y.times(z))
+
+  is_a_ratio(x)
+  is_a_ratio(z)
+  product_of_ratios(x.top * y.top, x.bottom * y.bottom, z.top, z.bottom)
+  product_of_ratios(x.top, x.bottom, y.top * z.top, y.bottom * z.bottom)
+  unfold x.times(y)
+  unfold y.times(z)
+}
+
+pub proof fn distributes(x: Rational, y: Rational, z: Rational) {
+  claim x.times(y.plus(z)) == x.times(y).plus(x.times(z))
+
+  top = y.top * z.bottom + z.top * y.bottom
+  bottom = y.bottom * z.bottom
+  is_a_ratio(x)
+  product_of_ratios(x.top, x.bottom, top, bottom)
+  sum_of_ratios(x.top * y.top, x.bottom * y.bottom, x.top * z.top, x.bottom * z.bottom)
+  equal_ratios(
+    x.top * top,
+    x.bottom * bottom,
+    (x.top * y.top) * (x.bottom * z.bottom) + (x.top * z.top) * (x.bottom * y.bottom),
+    (x.bottom * y.bottom) * (x.bottom * z.bottom),
+  )
+  unfold y.plus(z)
+  unfold x.times(y)
+  unfold x.times(z)
+}
+
+// The laws of order.
+
+pub proof fn order_is_total(x: Rational, y: Rational) {
+  claim x.at_most(y) or y.at_most(x)
+  claim (x.at_most(y) and y.at_most(x)) == (x == y)
+
+  if x.top * y.bottom == y.top * x.bottom {
+    lowest_terms_are_unique(x.top, x.bottom, y.top, y.bottom)
+  }
+}
+
+pub proof fn order_is_transitive(x: Rational, y: Rational, z: Rational) {
+  claim if x.at_most(y) and y.at_most(z) { x.at_most(z) }
+
+  scaling_keeps_order(x.top * y.bottom, y.top * x.bottom, z.bottom)
+  scaling_keeps_order(y.top * z.bottom, z.top * y.bottom, x.bottom)
+  scaling_keeps_order(x.top * z.bottom, z.top * x.bottom, y.bottom)
+}
+
+pub proof fn adding_keeps_order(x: Rational, y: Rational, z: Rational) {
+  claim x.plus(y).at_most(x.plus(z)) == y.at_most(z)
+
+  order_of_ratios(
+    x.top * y.bottom + y.top * x.bottom,
+    x.bottom * y.bottom,
+    x.top * z.bottom + z.top * x.bottom,
+    x.bottom * z.bottom,
+  )
+  scaling_keeps_order(y.top * z.bottom, z.top * y.bottom, x.bottom * x.bottom)
+  unfold x.plus(y)
+  unfold x.plus(z)
+}
+
+pub proof fn weighting_keeps_order(weight: Rational, y: Rational, z: Rational) {
+  require zero().less_than(weight)
+  claim weight.times(y).at_most(weight.times(z)) == y.at_most(z)
+
+  prove weight.top > 0
+
+  order_of_ratios(
+    weight.top * y.top,
+    weight.bottom * y.bottom,
+    weight.top * z.top,
+    weight.bottom * z.bottom,
+  )
+  scaling_keeps_order(y.top * z.bottom, z.top * y.bottom, weight.top * weight.bottom)
+  unfold weight.times(y)
+  unfold weight.times(z)
+}
