@@ -6,6 +6,9 @@ pub module
 part plan, outcomes, what_if, break_even
 
 import ./fraction
+import ./rational
+
+pub type Rational = rational.Rational
 
 pub type Fraction = fraction.Fraction
 pub type ZeroDenominator = fraction.ZeroDenominator

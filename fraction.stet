@@ -2,11 +2,16 @@
 
 import big { Integer, Nat }
 import system
+import ./rational { Rational, ratio, zero }
 
 // A fraction is kept in lowest terms, so `==` compares values.
 pub type Fraction { pub readonly numerator: Integer, pub readonly denominator: Integer }
+  claim @denominator.value() > 0
 
 Fraction is Equal
+
+// The number that the fraction stands for.
+pub spec fn Fraction.value(self) -> Rational { ratio(@numerator.value(), @denominator.value()) }
 
 pub data ZeroDenominator {}
 
@@ -15,72 +20,179 @@ pub ZeroDenominator is Shown {
 }
 
 pub fn Fraction.whole(n: Int) -> Fraction {
+  claim result.value() == ratio(n, 1)
+
   Fraction { numerator: Integer.from_int(n), denominator: Integer.from_int(1) }
 }
 
 pub fn Fraction.new(numerator: Int, denominator: Int) -> Fraction fails ZeroDenominator {
+  claim fails == (denominator == 0)
+  claim if succeeds {
+    result.value().top * denominator == numerator * result.value().bottom
+  }
+
   Fraction.from_big(Integer.from_int(numerator), Integer.from_int(denominator))
 }
 
 pub fn Fraction.from_big(numerator: Integer, denominator: Integer) -> Fraction
     fails ZeroDenominator {
+  claim fails == (denominator.value() == 0)
+  claim if succeeds {
+    result.value().top * denominator.value() == numerator.value() * result.value().bottom
+  }
+
   if denominator.is_zero() { fail ZeroDenominator {} }
-  (top, bottom, _) =
-    cancel(if denominator.negative { numerator.neg() } else { numerator }, denominator.abs())
+  signed = if denominator.sign() < 0 { numerator.neg() } else { numerator }
+  (top, bottom, _) = cancel(signed, denominator.abs())
+  proof rational.equal_ratios(
+    top.value(),
+    bottom.value(),
+    signed.value(),
+    denominator.abs().value(),
+  )
   Fraction { numerator: top, denominator: bottom }
 }
 
 // Returns -1, 0 or 1, as the fraction is negative, zero or positive.
-pub fn Fraction.sign(self) -> Int { @numerator.sign() }
+pub fn Fraction.sign(self) -> Int {
+  claim (result < 0) == @value().less_than(zero())
+  claim (result > 0) == zero().less_than(@value())
 
-pub fn Fraction.is_zero(self) -> Bool { @numerator.is_zero() }
+  proof rational.order_of_ratios(@numerator.value(), @denominator.value(), 0, 1)
+  proof rational.order_of_ratios(0, 1, @numerator.value(), @denominator.value())
+  @numerator.sign()
+}
+
+pub fn Fraction.is_zero(self) -> Bool {
+  claim result == (@value() == zero())
+
+  proof rational.order_is_total(@value(), zero())
+  @sign() == 0
+}
 
 // Returns -1, 0 or 1, as this fraction is less than, equal to or greater than the other.
 pub fn Fraction.compare(self, other: Fraction) -> Int {
+  claim (result < 0) == @value().less_than(other.value())
+  claim (result == 0) == (@value() == other.value())
+  claim (result > 0) == other.value().less_than(@value())
+
+  proof {
+    rational.order_of_ratios(
+      @numerator.value(),
+      @denominator.value(),
+      other.numerator.value(),
+      other.denominator.value(),
+    )
+    rational.order_of_ratios(
+      other.numerator.value(),
+      other.denominator.value(),
+      @numerator.value(),
+      @denominator.value(),
+    )
+    rational.order_is_total(@value(), other.value())
+  }
+
   @numerator.mul(other.denominator).compare(other.numerator.mul(@denominator))
 }
 
 pub fn Fraction.neg(self) -> Fraction {
+  claim result.value() == @value().negated()
+
+  proof rational.negation_of_ratio(@numerator.value(), @denominator.value())
   Fraction { numerator: @numerator.neg(), denominator: @denominator }
 }
 
 // `add` and `mul` cancel before they multiply (Knuth, section 4.5.1). A deep tree mostly combines a
 // long fraction with a short one, and this way each common divisor is quick to find.
 pub fn Fraction.add(self, other: Fraction) -> Fraction {
+  claim result.value() == @value().plus(other.value())
+
   (mine, theirs, common) = cancel(@denominator, other.denominator)
   sum = @numerator.mul(theirs).add(other.numerator.mul(mine))
   (numerator, rest, _) = cancel(sum, common)
-  Fraction { numerator, denominator: mine.mul(theirs).mul(rest) }
+  denominator = mine.mul(theirs).mul(rest)
+  proof {
+    (a, b) = (@numerator.value(), @denominator.value())
+    (c, d) = (other.numerator.value(), other.denominator.value())
+    rational.sum_of_ratios(a, b, c, d)
+    rational.equal_ratios(
+      sum.value(),
+      mine.value() * theirs.value() * common.value(),
+      a * d + c * b,
+      b * d,
+    )
+    rational.equal_ratios(
+      sum.value(),
+      mine.value() * theirs.value() * common.value(),
+      numerator.value(),
+      denominator.value(),
+    )
+  }
+
+  Fraction { numerator, denominator }
 }
 
-pub fn Fraction.sub(self, other: Fraction) -> Fraction { @add(other.neg()) }
+pub fn Fraction.sub(self, other: Fraction) -> Fraction {
+  claim result.value() == @value().minus(other.value())
+
+  @add(other.neg())
+}
 
 pub fn Fraction.mul(self, other: Fraction) -> Fraction {
+  claim result.value() == @value().times(other.value())
+
   (my_top, their_bottom, _) = cancel(@numerator, other.denominator)
   (their_top, my_bottom, _) = cancel(other.numerator, @denominator)
+  proof {
+    (a, b) = (@numerator.value(), @denominator.value())
+    (c, d) = (other.numerator.value(), other.denominator.value())
+    rational.product_of_ratios(a, b, c, d)
+    rational.equal_ratios(
+      my_top.value() * their_top.value(),
+      my_bottom.value() * their_bottom.value(),
+      a * c,
+      b * d,
+    )
+  }
+
   Fraction { numerator: my_top.mul(their_top), denominator: my_bottom.mul(their_bottom) }
 }
 
 // Returns none if the divisor is zero.
 pub fn Fraction.div(self, divisor: Fraction) -> Fraction? {
+  claim (result is none) == (divisor.value() == zero())
+  claim if result is some(quotient) { quotient.value().times(divisor.value()) == @value() }
+
   if divisor.is_zero() { return none }
-  numerator = if divisor.numerator.negative {
-    divisor.denominator.neg()
-  } else {
-    divisor.denominator
+  numerator = if divisor.sign() < 0 { divisor.denominator.neg() } else { divisor.denominator }
+  inverse = Fraction { numerator, denominator: divisor.numerator.abs() }
+  proof {
+    (a, b) = (inverse.numerator.value(), inverse.denominator.value())
+    (c, d) = (divisor.numerator.value(), divisor.denominator.value())
+    rational.product_of_ratios(a, b, c, d)
+    rational.equal_ratios(a * c, b * d, 1, 1)
+    rational.product_associates(@value(), inverse.value(), divisor.value())
+    rational.identities(@value())
   }
 
-  @mul(Fraction { numerator, denominator: divisor.numerator.abs() })
+  @mul(inverse)
 }
 
 // Divides two numbers by their greatest common divisor, and returns the quotients and the divisor.
-// The second number has to be positive.
 fn cancel(a: Integer, b: Integer) -> (Integer, Integer, Integer) {
+  proved require b.value() > 0
+  claim result.0.value() * result.2.value() == a.value()
+  claim result.1.value() * result.2.value() == b.value()
+  claim result.1.value() > 0 and result.2.value() > 0
+
   divisor = a.magnitude.gcd(b.magnitude).to_integer()
   (divide_exactly(a, divisor), divide_exactly(b, divisor), divisor)
 }
 
+// The library's `gcd` is only tested, so this checks that its answer divides.
 fn divide_exactly(n: Integer, divisor: Integer) -> Integer {
+  claim divisor.value() != 0 and result.value() * divisor.value() == n.value()
+
   division = n.div_rem_floor(divisor) else panic("a common divisor isn't zero")
   if not division.remainder.is_zero() { panic("a common divisor leaves no remainder") }
   division.quotient

@@ -66,6 +66,14 @@ pub spec fn Rational.plus(self, other: Rational) -> Rational {
   ratio(@top * other.bottom + other.top * @bottom, @bottom * other.bottom)
 }
 
+pub spec fn Rational.minus(self, other: Rational) -> Rational { @plus(other.negated()) }
+
+pub spec fn Rational.negated(self) -> Rational {
+  opaque
+
+  ratio(-@top, @bottom)
+}
+
 pub spec fn Rational.times(self, other: Rational) -> Rational {
   opaque
   ratio(@top * other.top, @bottom * other.bottom)
@@ -96,6 +104,13 @@ pub proof fn sum_of_ratios(a: Int, b: Int, c: Int, d: Int) {
   multiply_both_sides(x.top * b, a * x.bottom, y.bottom * d)
   multiply_both_sides(y.top * d, c * y.bottom, x.bottom * b)
   equal_ratios(x.top * y.bottom + y.top * x.bottom, x.bottom * y.bottom, a * d + c * b, b * d)
+}
+
+pub proof fn negation_of_ratio(a: Int, b: Int) {
+  require b > 0
+  claim ratio(a, b).negated() == ratio(-a, b)
+
+  equal_ratios(-ratio(a, b).top, ratio(a, b).bottom, -a, b)
 }
 
 pub proof fn product_of_ratios(a: Int, b: Int, c: Int, d: Int) {
