@@ -6,7 +6,7 @@ pub module
 part plan, outcomes, what_if, break_even
 
 import ./fraction
-import ./rational
+import ./rational { one, zero }
 
 pub type Rational = rational.Rational
 
@@ -28,6 +28,7 @@ pub data Event {
 // A tree is built from its leaves back to its root, and each node is checked and folded as it's
 // made. So every Tree is valid, and already knows what its best plan is expected to pay.
 pub type Tree { node: Node, pub readonly expected_payoff: Fraction }
+  claim @node.folds_to(@expected_payoff.value())
 
 type Node = end | choice(Choice) | chance(List<Event>)
 type Choice { options: List<Option>, best: Size } where best < options.size
@@ -51,16 +52,41 @@ pub Refusal is Shown {
 }
 
 // A leaf, where nothing more happens and nothing more is paid.
-pub fn Tree.end() -> Tree { Tree { node: :end, expected_payoff: Fraction.whole(0) } }
+pub fn Tree.end() -> Tree {
+  claim result.node is :end
+
+  Tree { node: :end, expected_payoff: Fraction.whole(0) }
+}
 
 // A node where you pick one of the options. If several are equally good, the first of them wins.
 pub fn Tree.choice(take options: List<Option>) -> Tree fails Refusal {
+  claim succeeds == ((old options).size > 0 and are_distinct((old options).map(each => each.label)))
+  claim if succeeds {
+    result.node is :choice(kept) and identical(kept.options, old options)
+  }
+
   if options.is_empty() { fail :no_options }
   refuse_repeats(options.map(option => option.label))
 
   var best: Size = 0, highest = options[0].expected_payoff()
+  proof rational.order_is_total(highest.value(), highest.value())
   for at in 1..options.size {
+    invariant best < at and highest.value() == options[best].worth()
+    invariant is_first_highest(options, at, best)
+
     expected = options[at].expected_payoff()
+    prove every i in 0..=at {
+      if options[i].worth().at_most(highest.value())
+          and highest.value().less_than(expected.value()) {
+        options[i].worth().less_than(expected.value())
+          and options[i].worth().at_most(expected.value())
+      }
+    } by {
+      rational.order_is_transitive(expected.value(), options[i].worth(), highest.value())
+      rational.order_is_total(expected.value(), options[i].worth())
+    }
+
+    proof rational.order_is_total(expected.value(), expected.value())
     if expected.compare(highest) > 0 {
       best = at
       highest = expected
@@ -72,30 +98,101 @@ pub fn Tree.choice(take options: List<Option>) -> Tree fails Refusal {
 
 // A node where exactly one of the events happens. Their probabilities have to total exactly one.
 pub fn Tree.chance(take events: List<Event>) -> Tree fails Refusal {
+  spec given = old events
+
+  claim succeeds
+    == (total_probability(given) == one()
+      and none_is_negative(given)
+      and are_distinct(given.map(each => each.label)))
+  claim if succeeds { result.node is :chance(kept) and identical(kept, given) }
+
   refuse_repeats(events.map(event => event.label))
 
   var total = Fraction.whole(0), expected_payoff = Fraction.whole(0)
-  for event in events {
+  for at, event in events {
+    invariant none_is_negative(events[..at])
+    invariant total.value() == total_probability(events[..at])
+    invariant expected_payoff.value() == mean_worth(events[..at])
+
     if event.probability.sign() < 0 { fail :negative_probability(event.label) }
     total = total.add(event.probability)
     expected_payoff = expected_payoff.add(event.probability.mul(event.expected_payoff()))
   }
 
-  if total != Fraction.whole(1) { fail :total_is_not_one(total) }
+  if total.compare(Fraction.whole(1)) != 0 { fail :total_is_not_one(total) }
   Tree { node: :chance(events), expected_payoff }
 }
 
 // What you can expect if you take this option, and follow the best plan from there.
-pub fn Option.expected_payoff(self) -> Fraction { @payoff.add(@then.expected_payoff) }
+pub fn Option.expected_payoff(self) -> Fraction {
+  claim result.value() == @worth()
+
+  @payoff.add(@then.expected_payoff)
+}
 
 // What you can expect if this event happens, and you follow the best plan from there.
-pub fn Event.expected_payoff(self) -> Fraction { @payoff.add(@then.expected_payoff) }
+pub fn Event.expected_payoff(self) -> Fraction {
+  claim result.value() == @worth()
+
+  @payoff.add(@then.expected_payoff)
+}
 
 // Plans and paths name branches by their labels, so a repeated one would be ambiguous.
 fn refuse_repeats(labels: [Text]) fails Refusal {
+  claim succeeds == are_distinct(labels)
+
   var seen = Set<Text>()
-  for label in labels {
+  for at, label in labels {
+    invariant are_distinct(labels[..at])
+    invariant every text: Text { seen.has(text) == labels[..at].has(text) }
+
     if seen.has(label) { fail :repeated_label(label) }
     seen.add(label)
   }
+}
+
+// The claims above are written in terms of these definitions, which are never compiled.
+
+// A node is valid, and its worth follows from that of its branches.
+spec fn Node.folds_to(self, worth: Rational) -> Bool {
+  match self {
+    :end => worth == zero()
+    :choice(choice) => are_distinct(choice.options.map(each => each.label))
+      and is_first_highest(choice.options, choice.options.size, choice.best)
+      and worth == choice.options[choice.best].worth()
+    :chance(events) => are_distinct(events.map(each => each.label))
+      and none_is_negative(events)
+      and total_probability(events) == one()
+      and worth == mean_worth(events)
+  }
+}
+
+spec fn Option.worth(self) -> Rational { @payoff.value().plus(@then.expected_payoff.value()) }
+spec fn Event.worth(self) -> Rational { @payoff.value().plus(@then.expected_payoff.value()) }
+
+// Of the first `count` options, none is worth more than `best`, and those before it are worth less.
+spec fn is_first_highest(options: [Option], count: Int, best: Int) -> Bool {
+  0 <= best < count <= options.size
+    and (every i in 0..count { options[i].worth().at_most(options[best].worth()) })
+    and (every i in 0..best { options[i].worth().less_than(options[best].worth()) })
+}
+
+spec fn are_distinct(labels: [Text]) -> Bool {
+  every j in 0..labels.size {
+    every i in 0..j { labels[i] != labels[j] }
+  }
+}
+
+spec fn none_is_negative(events: [Event]) -> Bool {
+  every event in events { zero().at_most(event.probability.value()) }
+}
+
+spec fn total_probability(events: [Event]) -> Rational {
+  last = events.last() else return zero()
+  total_probability(events[..events.size - 1]).plus(last.probability.value())
+}
+
+spec fn mean_worth(events: [Event]) -> Rational {
+  last = events.last() else return zero()
+  mean_worth(events[..events.size - 1]).plus(last.probability.value().times(last.worth()))
 }
