@@ -13,16 +13,47 @@ pub data Response { event: Text, plan: Plan }
 
 // Returns the plan with the highest expected payoff. Ties go to the earlier option.
 pub fn Tree.best_plan(self) -> Plan {
+  claim @allows(result) and @worth_of(result) == @expected_payoff.value()
+  claim every other: Plan {
+    if @allows(other) { @worth_of(other).at_most(@worth_of(result)) }
+  }
+
+  claim @settles_ties_early(result)
+
+  plan = @follow_best()
+  proof best_plan_is_right(self, plan)
+  prove every other: Plan {
+    if @allows(other) { @worth_of(other).at_most(@worth_of(plan)) }
+  } by {
+    no_plan_is_better(self, other)
+  }
+
+  plan
+}
+
+fn Tree.follow_best(self) -> Plan {
+  claim @is_followed_by(result)
+
   match @node {
     :end => :done
     :choice(choice) => {
       option = choice.options[choice.best]
-      :choose(option.label, option.then.best_plan())
+      :choose(option.label, option.then.follow_best())
     }
     :chance(events) => {
       var responses = List<Response>()
-      for event in events {
-        plan = if event.probability.is_zero() { Plan.impossible } else { event.then.best_plan() }
+      for at, event in events {
+        invariant responses.size == at
+        invariant every i in 0..at {
+          responses[i].event == events[i].label
+            and if events[i].is_possible() {
+              events[i].then.is_followed_by(responses[i].plan)
+            } else {
+              responses[i].plan is :impossible
+            }
+        }
+
+        plan = if event.probability.is_zero() { Plan.impossible } else { event.then.follow_best() }
         responses.push(Response { event: event.label, plan })
       }
 
@@ -73,3 +104,77 @@ fn Plan.add_lines(self, depth: Size, edit lines: List<Line>) {
     }
   }
 }
+
+// The claims above are written in terms of these definitions. They describe any plan at all, and
+// don't look at what the fold found.
+
+// The plan fits the tree: it takes a real option at each choice, and responds to every event.
+spec fn Tree.allows(self, plan: Plan) -> Bool {
+  match @node {
+    :end => plan is :done
+    :choice(choice) => plan is :choose(label, rest)
+      and choice.position(label) is some(at)
+      and choice.options[at].then.allows(rest)
+    :chance(events) => plan is :wait(responses)
+      and responses.size == events.size
+      and every i in 0..events.size {
+        responses[i].event == events[i].label
+          and if events[i].is_possible() {
+            events[i].then.allows(responses[i].plan)
+          } else {
+            responses[i].plan is :impossible
+          }
+      }
+  }
+}
+
+// The expected payoff of a plan that the tree allows.
+spec fn Tree.worth_of(self, plan: Plan) -> Rational {
+  match (@node, plan) {
+    (:choice(choice), :choose(label, rest)) => {
+      at = choice.position(label) else return zero()
+      option = choice.options[at]
+      option.payoff.value().plus(option.then.worth_of(rest))
+    }
+    (:chance(events), :wait(responses)) => worth_of_responses(events, responses, events.size)
+    else => zero()
+  }
+}
+
+// What the first `count` events add to the expected payoff.
+spec fn worth_of_responses(events: [Event], responses: [Response], count: Int) -> Rational {
+  if not 0 < count <= min(events.size, responses.size) { return zero() }
+  event = events[count - 1]
+  worth = event.payoff.value().plus(event.then.worth_of(responses[count - 1].plan))
+  worth_of_responses(events, responses, count - 1).plus(event.probability.value().times(worth))
+}
+
+// At each choice that the plan reaches, any plan that takes an earlier option is strictly worse.
+spec fn Tree.settles_ties_early(self, plan: Plan) -> Bool {
+  match @node {
+    :end => true
+    :choice(choice) => plan is :choose(label, rest)
+      and choice.position(label) is some(at)
+      and choice.options[at].then.settles_ties_early(rest)
+      and every other: Plan {
+        if @allows(other) and choice.takes_one_before(other, at) {
+          @worth_of(other).less_than(@worth_of(plan))
+        }
+      }
+    :chance(events) => plan is :wait(responses)
+      and responses.size == events.size
+      and every i in 0..events.size {
+        if events[i].is_possible() { events[i].then.settles_ties_early(responses[i].plan) }
+      }
+  }
+}
+
+spec fn Choice.takes_one_before(self, plan: Plan, at: Int) -> Bool {
+  plan is :choose(label, _) and @position(label) is some(taken) and taken < at
+}
+
+spec fn Choice.position(self, label: Text) -> Int? {
+  @options.find_where(each => each.label == label)
+}
+
+spec fn Event.is_possible(self) -> Bool { @probability.value() != zero() }

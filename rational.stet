@@ -243,3 +243,14 @@ pub proof fn weighting_keeps_order(weight: Rational, y: Rational, z: Rational) {
   unfold weight.times(y)
   unfold weight.times(z)
 }
+
+pub proof fn sums_keep_order(a: Rational, b: Rational, c: Rational, d: Rational) {
+  require a.at_most(b), c.at_most(d)
+  claim a.plus(c).at_most(b.plus(d))
+
+  adding_keeps_order(a, c, d)
+  adding_keeps_order(d, a, b)
+  commutes(a, d)
+  commutes(b, d)
+  order_is_transitive(a.plus(c), a.plus(d), b.plus(d))
+}
