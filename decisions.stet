@@ -3,7 +3,7 @@
 
 pub module
 
-part plan, outcomes, what_if, break_even, proofs/plan
+part plan, outcomes, what_if, break_even, proofs/plan, proofs/outcomes
 
 import ./fraction
 import ./rational { one, zero }

@@ -8,6 +8,12 @@ pub data Outcome { path: List<Text>, payoff: Fraction, probability: Fraction }
 
 // Returns every way that the best plan can end, in the tree's order.
 pub fn Tree.outcomes(self) -> List<Outcome> {
+  claim total_chance(result) == one()
+  claim all_can_happen(result)
+  claim mean_payoff(result) == @expected_payoff.value()
+
+  proof rational.identities(one())
+  proof rational.identities(@expected_payoff.value())
   var path = List<Text>(), found = List<Outcome>()
   @add_outcomes(edit path, Fraction.whole(0), Fraction.whole(1), edit found)
   found
@@ -21,15 +27,52 @@ fn Tree.add_outcomes(
   probability: Fraction,
   edit found: List<Outcome>,
 ) {
+  spec weight = probability.value()
+
+  proved require zero().less_than(weight), all_can_happen(found)
+  claim all_can_happen(found)
+  claim total_chance(found) == total_chance(old found).plus(weight)
+  claim mean_payoff(found)
+    == mean_payoff(old found).plus(weight.times(payoff.value().plus(@expected_payoff.value())))
+
+  spec before = found
+  proof {
+    rational.identities(payoff.value())
+    rational.identities(weight)
+    rational.identities(total_chance(before))
+    rational.identities(mean_payoff(before))
+    rational.identities(zero())
+  }
+
   match @node {
     :end => found.push(Outcome { path, payoff, probability: copy probability })
     :choice(choice) => {
       option = choice.options[choice.best]
+      proof rational.sum_associates(
+        payoff.value(),
+        option.payoff.value(),
+        option.then.expected_payoff.value(),
+      )
       path.push(option.label)
       option.then.add_outcomes(edit path, payoff.add(option.payoff), probability, edit found)
       _ = path.pop()
     }
-    :chance(events) => for event in events {
+    :chance(events) => for at, event in events {
+      spec share = total_probability(events[..at])
+
+      invariant all_can_happen(found)
+      invariant total_chance(found) == total_chance(before).plus(weight.times(share))
+      invariant mean_payoff(found) == mean_payoff(before)
+        .plus(weight.times(payoff.value().times(share).plus(mean_worth(events[..at]))))
+
+      proof one_more_event(
+        events,
+        at,
+        weight,
+        payoff.value(),
+        total_chance(before),
+        mean_payoff(before),
+      )
       if event.probability.is_zero() { continue }
       path.push(event.label)
       event.then.add_outcomes(
@@ -47,25 +90,38 @@ fn Tree.add_outcomes(
 pub data Share { payoff: Fraction, probability: Fraction }
 
 // Returns each total that the best plan can pay, once, from the lowest to the highest.
-pub fn Tree.spread(self) -> List<Share> { spread_of(@outcomes()) }
+pub fn Tree.spread(self) -> List<Share> {
+  claim total_share(result) == one()
+
+  spread_of(@outcomes())
+}
 
 // A merge sort that combines equal payoffs as they meet.
 fn spread_of(outcomes: [Outcome]) -> List<Share> {
   decreases outcomes.size
+  claim total_share(result) == total_chance(outcomes)
 
   match outcomes {
     [] => []
     [only] => [Share { payoff: only.payoff, probability: only.probability }]
     else => {
       half = outcomes.size / 2
+      proof chances_split(outcomes, half)
       merge(spread_of(outcomes[..half]), spread_of(outcomes[half..]))
     }
   }
 }
 
 fn merge(left: [Share], right: [Share]) -> List<Share> {
+  claim total_share(result) == total_share(left).plus(total_share(right))
+
   var merged = List<Share>(), i: Size = 0, j: Size = 0
+  proof rational.identities(zero())
   while i < left.size or j < right.size {
+    invariant i <= left.size and j <= right.size
+    invariant total_share(merged) == total_share(left[..i]).plus(total_share(right[..j]))
+
+    proof one_more_share(left, i, right, j)
     order = if j == right.size {
       -1
     } else if i == left.size {
@@ -92,4 +148,26 @@ fn merge(left: [Share], right: [Share]) -> List<Share> {
   }
 
   merged
+}
+
+// The claims above are written in terms of these definitions, which are never compiled.
+
+spec fn all_can_happen(outcomes: [Outcome]) -> Bool {
+  every outcome in outcomes { zero().less_than(outcome.probability.value()) }
+}
+
+spec fn total_chance(outcomes: [Outcome]) -> Rational {
+  last = outcomes.last() else return zero()
+  total_chance(outcomes[..outcomes.size - 1]).plus(last.probability.value())
+}
+
+spec fn mean_payoff(outcomes: [Outcome]) -> Rational {
+  last = outcomes.last() else return zero()
+  mean_payoff(outcomes[..outcomes.size - 1])
+    .plus(last.probability.value().times(last.payoff.value()))
+}
+
+spec fn total_share(shares: [Share]) -> Rational {
+  last = shares.last() else return zero()
+  total_share(shares[..shares.size - 1]).plus(last.probability.value())
 }

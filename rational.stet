@@ -164,6 +164,16 @@ pub proof fn sum_associates(x: Rational, y: Rational, z: Rational) {
   unfold y.plus(z)
 }
 
+pub proof fn sums_regroup(a: Rational, b: Rational, c: Rational, d: Rational) {
+  claim a.plus(b).plus(c.plus(d)) == a.plus(c).plus(b.plus(d))
+
+  sum_associates(a, b, c.plus(d))
+  sum_associates(b, c, d)
+  commutes(b, c)
+  sum_associates(c, b, d)
+  sum_associates(a, c, b.plus(d))
+}
+
 pub proof fn product_associates(x: Rational, y: Rational, z: Rational) {
   claim x.times(y).times(z) == x.times(y.times(z))
 
