@@ -69,7 +69,6 @@ pub fn Tree.choice(take options: List<Option>) -> Tree fails Refusal {
   refuse_repeats(options.map(option => option.label))
 
   var best: Size = 0, highest = options[0].expected_payoff()
-  proof rational.order_is_total(highest.value(), highest.value())
   for at in 1..options.size {
     invariant best < at and highest.value() == options[best].worth()
     invariant is_first_highest(options, at, best)
@@ -110,7 +109,6 @@ pub fn Tree.chance(take events: List<Event>) -> Tree fails Refusal {
 
   var total = Fraction.whole(0), expected_payoff = Fraction.whole(0)
   for at, event in events {
-    invariant none_is_negative(events[..at])
     invariant total.value() == total_probability(events[..at])
     invariant expected_payoff.value() == mean_worth(events[..at])
 
@@ -143,7 +141,6 @@ fn refuse_repeats(labels: [Text]) fails Refusal {
 
   var seen = Set<Text>()
   for at, label in labels {
-    invariant are_distinct(labels[..at])
     invariant every text: Text { seen.has(text) == labels[..at].has(text) }
 
     if seen.has(label) { fail :repeated_label(label) }

@@ -66,7 +66,6 @@ pub fn Fraction.sign(self) -> Int {
 pub fn Fraction.is_zero(self) -> Bool {
   claim result == (@value() == zero())
 
-  proof rational.order_is_total(@value(), zero())
   @sign() == 0
 }
 

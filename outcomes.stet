@@ -40,7 +40,6 @@ fn Tree.add_outcomes(
     rational.identities(payoff.value())
     rational.identities(weight)
     rational.identities(total_chance(before))
-    rational.identities(mean_payoff(before))
     rational.identities(zero())
   }
 
@@ -60,7 +59,6 @@ fn Tree.add_outcomes(
     :chance(events) => for at, event in events {
       spec share = total_probability(events[..at])
 
-      invariant all_can_happen(found)
       invariant total_chance(found) == total_chance(before).plus(weight.times(share))
       invariant mean_payoff(found) == mean_payoff(before)
         .plus(weight.times(payoff.value().times(share).plus(mean_worth(events[..at]))))
@@ -116,9 +114,7 @@ fn merge(left: [Share], right: [Share]) -> List<Share> {
   claim total_share(result) == total_share(left).plus(total_share(right))
 
   var merged = List<Share>(), i: Size = 0, j: Size = 0
-  proof rational.identities(zero())
   while i < left.size or j < right.size {
-    invariant i <= left.size and j <= right.size
     invariant total_share(merged) == total_share(left[..i]).plus(total_share(right[..j]))
 
     proof one_more_share(left, i, right, j)

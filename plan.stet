@@ -44,14 +44,6 @@ fn Tree.follow_best(self) -> Plan {
       var responses = List<Response>()
       for at, event in events {
         invariant responses.size == at
-        invariant every i in 0..at {
-          responses[i].event == events[i].label
-            and if events[i].is_possible() {
-              events[i].then.is_followed_by(responses[i].plan)
-            } else {
-              responses[i].plan is :impossible
-            }
-        }
 
         plan = if event.probability.is_zero() { Plan.impossible } else { event.then.follow_best() }
         responses.push(Response { event: event.label, plan })

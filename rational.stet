@@ -25,16 +25,13 @@ proof fn lowest_terms_are_unique(a: Int, b: Int, c: Int, d: Int) {
   claim lowest_terms(a, b) == lowest_terms(c, d)
 
   whole = a.floor_div(b)
-  scaling_keeps_order(0, a - whole * b, d)
   scaling_keeps_order(a - whole * b, b, d)
-  prove (a - whole * b) * d == (c - whole * d) * b
   scaling_keeps_order(0, c - whole * d, b)
-  scaling_keeps_order(c - whole * d, d, b)
-  prove 0 <= c - whole * d < d
+
+  // Equal ratios have the same whole part, and so equal remainders for Euclid to go on with.
   prove c.floor_div(d) == whole
+  prove (a - whole * b) * d == (c - whole * d) * b
   if a != whole * b { lowest_terms_are_unique(b, a - whole * b, d, c - whole * d) }
-  unfold lowest_terms(a, b)
-  unfold lowest_terms(c, d)
 }
 
 pub spec fn ratio(top: Int, bottom: Int) -> Rational {
@@ -101,8 +98,6 @@ pub proof fn sum_of_ratios(a: Int, b: Int, c: Int, d: Int) {
 
   x = ratio(a, b)
   y = ratio(c, d)
-  multiply_both_sides(x.top * b, a * x.bottom, y.bottom * d)
-  multiply_both_sides(y.top * d, c * y.bottom, x.bottom * b)
   equal_ratios(x.top * y.bottom + y.top * x.bottom, x.bottom * y.bottom, a * d + c * b, b * d)
 }
 
@@ -119,21 +114,12 @@ pub proof fn product_of_ratios(a: Int, b: Int, c: Int, d: Int) {
 
   x = ratio(a, b)
   y = ratio(c, d)
-  multiply_both_sides(x.top * b, a * x.bottom, y.top * d)
-  multiply_both_sides(y.top * d, c * y.bottom, a * x.bottom)
   equal_ratios(x.top * y.top, x.bottom * y.bottom, a * c, b * d)
 }
 
 pub proof fn order_of_ratios(a: Int, b: Int, c: Int, d: Int) {
   require b > 0, d > 0
   claim ratio(a, b).at_most(ratio(c, d)) == (a * d <= c * b)
-
-  x = ratio(a, b)
-  y = ratio(c, d)
-  multiply_both_sides(x.top * b, a * x.bottom, y.bottom * d)
-  multiply_both_sides(y.top * d, c * y.bottom, x.bottom * b)
-  scaling_keeps_order(x.top * y.bottom, y.top * x.bottom, b * d)
-  scaling_keeps_order(a * d, c * b, x.bottom * y.bottom)
 }
 
 proof fn is_a_ratio(x: Rational) { claim x == ratio(x.top, x.bottom) }
@@ -157,32 +143,23 @@ pub proof fn sum_associates(x: Rational, y: Rational, z: Rational) {
   claim x.plus(y).plus(z) == x.plus(y.plus(z))
 
   is_a_ratio(x)
-  is_a_ratio(z)
   sum_of_ratios(x.top * y.bottom + y.top * x.bottom, x.bottom * y.bottom, z.top, z.bottom)
   sum_of_ratios(x.top, x.bottom, y.top * z.bottom + z.top * y.bottom, y.bottom * z.bottom)
-  unfold x.plus(y)
-  unfold y.plus(z)
 }
 
 pub proof fn sums_regroup(a: Rational, b: Rational, c: Rational, d: Rational) {
   claim a.plus(b).plus(c.plus(d)) == a.plus(c).plus(b.plus(d))
 
-  sum_associates(a, b, c.plus(d))
   sum_associates(b, c, d)
-  commutes(b, c)
   sum_associates(c, b, d)
-  sum_associates(a, c, b.plus(d))
 }
 
 pub proof fn product_associates(x: Rational, y: Rational, z: Rational) {
   claim x.times(y).times(z) == x.times(y.times(z))
 
   is_a_ratio(x)
-  is_a_ratio(z)
   product_of_ratios(x.top * y.top, x.bottom * y.bottom, z.top, z.bottom)
   product_of_ratios(x.top, x.bottom, y.top * z.top, y.bottom * z.bottom)
-  unfold x.times(y)
-  unfold y.times(z)
 }
 
 pub proof fn distributes(x: Rational, y: Rational, z: Rational) {
@@ -199,9 +176,6 @@ pub proof fn distributes(x: Rational, y: Rational, z: Rational) {
     (x.top * y.top) * (x.bottom * z.bottom) + (x.top * z.top) * (x.bottom * y.bottom),
     (x.bottom * y.bottom) * (x.bottom * z.bottom),
   )
-  unfold y.plus(z)
-  unfold x.times(y)
-  unfold x.times(z)
 }
 
 // The laws of order.
@@ -217,10 +191,6 @@ pub proof fn order_is_total(x: Rational, y: Rational) {
 
 pub proof fn order_is_transitive(x: Rational, y: Rational, z: Rational) {
   claim if x.at_most(y) and y.at_most(z) { x.at_most(z) }
-
-  scaling_keeps_order(x.top * y.bottom, y.top * x.bottom, z.bottom)
-  scaling_keeps_order(y.top * z.bottom, z.top * y.bottom, x.bottom)
-  scaling_keeps_order(x.top * z.bottom, z.top * x.bottom, y.bottom)
 }
 
 pub proof fn adding_keeps_order(x: Rational, y: Rational, z: Rational) {
@@ -233,15 +203,11 @@ pub proof fn adding_keeps_order(x: Rational, y: Rational, z: Rational) {
     x.bottom * z.bottom,
   )
   scaling_keeps_order(y.top * z.bottom, z.top * y.bottom, x.bottom * x.bottom)
-  unfold x.plus(y)
-  unfold x.plus(z)
 }
 
 pub proof fn weighting_keeps_order(weight: Rational, y: Rational, z: Rational) {
   require zero().less_than(weight)
   claim weight.times(y).at_most(weight.times(z)) == y.at_most(z)
-
-  prove weight.top > 0
 
   order_of_ratios(
     weight.top * y.top,
@@ -250,8 +216,6 @@ pub proof fn weighting_keeps_order(weight: Rational, y: Rational, z: Rational) {
     weight.bottom * z.bottom,
   )
   scaling_keeps_order(y.top * z.bottom, z.top * y.bottom, weight.top * weight.bottom)
-  unfold weight.times(y)
-  unfold weight.times(z)
 }
 
 pub proof fn sums_keep_order(a: Rational, b: Rational, c: Rational, d: Rational) {
@@ -260,7 +224,8 @@ pub proof fn sums_keep_order(a: Rational, b: Rational, c: Rational, d: Rational)
 
   adding_keeps_order(a, c, d)
   adding_keeps_order(d, a, b)
-  commutes(a, d)
   commutes(b, d)
+
+  // Raise one term at a time.
   order_is_transitive(a.plus(c), a.plus(d), b.plus(d))
 }

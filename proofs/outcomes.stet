@@ -47,16 +47,13 @@ proof fn one_more_event(
 
   so_far = paid.times(share).plus(mean)
   prove paid.times(next_share).plus(next_mean) == so_far.plus(p.times(worth)) by {
-    rational.sum_associates(paid, event.payoff.value(), event.then.expected_payoff.value())
     rational.distributes(paid, share, p)
     rational.distributes(p, paid, event.worth())
-    rational.commutes(p, paid)
     rational.sums_regroup(paid.times(share), paid.times(p), mean, p.times(event.worth()))
   }
 
   rational.distributes(weight, so_far, p.times(worth))
   rational.product_associates(weight, p, worth)
-  rational.sum_associates(mean_before, weight.times(so_far), weight.times(p).times(worth))
 }
 
 proof fn chances_split(outcomes: [Outcome], at: Int) {
@@ -64,7 +61,6 @@ proof fn chances_split(outcomes: [Outcome], at: Int) {
   decreases outcomes.size
   claim total_chance(outcomes) == total_chance(outcomes[..at]).plus(total_chance(outcomes[at..]))
 
-  rational.identities(total_chance(outcomes))
   if at == outcomes.size { return }
   last = outcomes.size - 1
   chances_split(outcomes[..last], at)

@@ -26,7 +26,6 @@ proof fn no_plan_is_better(tree: Tree, plan: Plan) {
   claim if tree.allows(plan) { tree.worth_of(plan).at_most(tree.expected_payoff.value()) }
 
   if not tree.allows(plan) { return }
-  rational.order_is_total(zero(), zero())
   if tree.node is :choice(choice)
       and plan is :choose(label, rest)
       and choice.position(label) is some(at) {
@@ -63,7 +62,6 @@ proof fn no_responses_are_better(events: [Event], responses: [Response], count: 
   decreases count
   claim worth_of_responses(events, responses, count).at_most(mean_worth(events[..count]))
 
-  rational.order_is_total(zero(), zero())
   if count == 0 { return }
   event = events[count - 1]
   weight = event.probability.value()
