@@ -1,4 +1,80 @@
 # decisions
 
-Folds a tree of decisions and uncertain events into a best plan, its spread of outcomes and the
-break-even points at which the plan would change.
+A Stet package that folds a tree of choices and chance events into a best plan, its spread of
+outcomes, and the break-even points at which the plan would change. Payoffs and probabilities are
+exact fractions of any size, so a tie is really a tie.
+
+Add it to a program with `stet add PATH/TO/THIS/FOLDER local/decisions`.
+
+```stet
+import local/decisions { Event, Fraction, Option, Tree }
+
+fn main() {
+  repair = Tree.chance([
+    Event { label: "holds", probability: Fraction(3, 5) },
+    Event { label: "breaks", probability: Fraction(2, 5), payoff: Fraction.whole(-1000) },
+  ])
+
+  tree = Tree.choice([
+    Option { label: "replace", payoff: Fraction.whole(-900) },
+    Option { label: "repair", payoff: Fraction.whole(-400), then: repair },
+  ])
+
+  Console.print("{tree.best_plan()}, and expect {tree.expected_payoff}")
+  for share in tree.spread() { Console.print("{share.probability} chance of {share.payoff}") }
+  if tree.break_even(["repair", "breaks"]) is some(found) { Console.print("{found}") }
+}
+```
+```text
+choose repair, and expect -800
+2/5 chance of -1400
+3/5 chance of -400
+the plan changes if repair > breaks pays -1250 or less
+```
+
+demo/main.stet adds the option of testing first. Run it with `stet run demo/main.stet`.
+
+## Calls
+
+Build a tree from its leaves up. A branch's `payoff` is 0 unless you give one, a cost is a negative
+payoff, and a branch with no `then` ends there. A *path* is the labels from the root to a branch.
+
+| Call | What it gives |
+|-|-|
+| `Tree.choice(options)`, `Tree.chance(events)`, `Tree.end()` | A node. The first two fail with a `Refusal` if it isn't valid. |
+| `tree.expected_payoff` | What the best plan pays on average. |
+| `tree.best_plan()` | A `Plan`. Print it, match on it, or ask `plan.choice_after(path)` what to do next. |
+| `tree.outcomes()` | Each way that the plan can end, with its path, total payoff and probability. |
+| `tree.spread()` | Each total payoff once, from lowest to highest, with its probability. |
+| `tree.break_even(path)` | The `point` at which that payoff changes the plan, its `distance` and `direction`, and whether the point itself does. It's none if no amount would. |
+| `tree.break_evens()` | The same for every payoff that has one. |
+| `tree.with_payoff(path, amount)` | The tree with one payoff changed, to see which plan wins then. |
+| `Fraction(3, 5)`, `Fraction.whole(7)`, `Fraction.parse("12.5%")` | A number. `parse` also reads `-0.75` and `3/4`. Fractions have `add`, `sub`, `mul`, `div`, `compare`, `to_fixed(places)` and `to_float()`. |
+
+A tree of a million branches takes a few seconds and about 1.5 GB to build and analyze. Each outcome
+and break-even point carries its whole path, so those lists grow with the tree's depth as well. The
+walks are recursive: 100,000 levels fit on a program's stack, and a million end in a panic.
+
+## What's proved
+
+These hold for every tree, in any call that returns.
+
+- The best plan fits the tree, its expected payoff is the one reported, and no other plan's is higher.
+- Ties go to the earlier option. At each choice that the plan can reach, every plan that takes an
+  earlier option is strictly worse.
+- The probabilities of the outcomes add up to exactly one, and so do those of the spread. Each
+  outcome can happen, and their weighted mean is the expected payoff.
+- A chance node is accepted exactly when its probabilities total one, none is negative and its labels
+  differ. It then holds the events just as they were given. A choice is accepted exactly when it has
+  an option and its labels differ.
+- Making fractions from integers, and adding, subtracting, multiplying, dividing and comparing them,
+  is exact. That a common divisor really divides is checked on every call.
+
+## What's only tested
+
+Break-even points, `with_payoff`, each outcome's own path, payoff and probability, and the spread's
+order and grouping are compared on random trees with a model that tries every plan
+(tests/model.tests). It tries each payoff at its break-even point, just either side of it, and far away.
+
+Other tests cover `choice_after`, which reason a refusal gives, that fractions stay in lowest terms
+(which `==` relies on), and all parsing and printing.
