@@ -8,7 +8,7 @@ part plan, outcomes, what_if, break_even, proofs/plan, proofs/outcomes
 import ./fraction
 import ./rational { one, zero }
 
-pub type Rational = rational.Rational
+pub type Rational = rational.Rational  // Only claims use this.
 
 pub type Fraction = fraction.Fraction
 pub type ZeroDenominator = fraction.ZeroDenominator
