@@ -1,54 +1,101 @@
 // A slow model, written from the spec. It lists every plan that a tree allows and works each one
-// out forward from the root, in plain Ints. It never folds, and uses none of the package's
+// out forward from the root, in plain integers. It never folds, and uses none of the package's
 // arithmetic.
 
+import big { Integer }
 import decisions { Event, Fraction, Option, Plan, Response, Tree }
 import random
 
 const max_levels = 4
 
-// This keeps a tree to at most 3^7 plans.
-const max_choices = 7
+// A tree has at most this many plans, which is 3^7.
+const max_plans = 2187
 
-// Probabilities are sixths, so every chance in a tree is a whole number of parts in 6^4.
-pub const certain = 1296
+// Payoffs and probabilities are counted in 420ths, so they can be halves, thirds, sevenths and
+// more.
+pub const parts = 420
+
+// Every chance in a tree is a whole number of parts in this.
+pub const certain = parts.pow(max_levels)
 
 pub type Sketch = end | choice(List<Branch>) | chance(List<Branch>)
 
-// An option's `sixths` is 6, since it's sure to be followed if it's taken.
-pub data Branch { label: Text, sixths: Int, payoff: Int, then: Sketch }
+// An option's `share` is all of the parts, since it's sure to be followed if it's taken.
+pub data Branch { label: Text, share: Int, payoff: Int, then: Sketch }
 
 // One way that a plan can end. Its chance is out of `certain`.
 pub data Ending { path: List<Text>, payoff: Int, chance: Int }
 
 pub data Candidate { plan: Plan, endings: List<Ending> }
 
-// The payoffs are few and small, so that ties are common. So are events that can't happen.
-pub fn random_sketch(seed: u64) -> Sketch {
-  var rng = random.new(seed), choices_left = max_choices
-  random_node(edit rng, max_levels, edit choices_left)
+// In a plain tree, the payoffs are few and whole, and the probabilities are sixths, so ties are
+// common. The others have mixed fractions, and labels that are easy to confuse. Events that can't
+// happen are common in all of them.
+pub table Style | levels: Int | max_branches: Int {
+  plain         | max_levels  | 3
+  mixed         | max_levels  | 3
+  wide          | 2           | 9
 }
 
-fn random_node(edit rng: random.Rng, levels: Int, edit choices_left: Int) -> Sketch {
+// These start, end or contain one another, or differ only in case, spacing or how an accent is
+// written.
+pub const labels: List<Text> = [
+  "repair",
+  "repair twice",
+  "Repair",
+  "repair ",
+  "pair",
+  "",
+  "repair > pair",
+  "r\u{e9}pair",
+  "re\u{301}pair",
+]
+
+const mixed_payoffs = [-1050, -420, -140, -60, 0, 0, 84, 210, 420, 735]
+const mixed_denominators = [2, 3, 5, 7, 12, 420]
+
+pub fn random_sketch(seed: u64, style: Style) -> Sketch {
+  var rng = random.new(seed), plans_left = max_plans
+  random_node(edit rng, style, style.levels, edit plans_left)
+}
+
+fn random_node(edit rng: random.Rng, style: Style, levels: Int, edit plans_left: Int) -> Sketch {
   if levels == 0 or rng.below(levels + 2) == 0 { return :end }
 
-  is_choice = choices_left > 0 and rng.below(2) == 0
-  if is_choice { choices_left -= 1 }
-  count = 1 + rng.below(3)
-  var branches = List<Branch>(), left = 6
+  count = 1 + rng.below(style.max_branches)
+  is_choice = count <= plans_left and rng.below(2) == 0
+  if is_choice { plans_left /= count }
+  denominator = if style is :plain { 6 } else { pick(edit rng, mixed_denominators) }
+  var names = copy labels, branches = List<Branch>(), left = denominator
+  rng.shuffle(edit names)
   for at in 0..count {
-    sixths = if is_choice or at == count - 1 { left } else { rng.below(left + 1) }
-    if not is_choice { left -= sixths }
-    payoff = rng.below(5) - 2
+    numerator = if is_choice or at == count - 1 { left } else { rng.below(left + 1) }
+    if not is_choice { left -= numerator }
+    payoff = if style is :plain {
+      (rng.below(5) - 2) * parts
+    } else {
+      pick(edit rng, mixed_payoffs)
+    }
+
     branches.push(Branch {
-      label: "b{at}",
-      sixths,
+      label: if style is :plain { "b{at}" } else { names[at] },
+      share: numerator * parts / denominator,
       payoff,
-      then: random_node(edit rng, levels - 1, edit choices_left),
+      then: random_node(edit rng, style, levels - 1, edit plans_left),
     })
   }
 
-  if is_choice { :choice(branches) } else { :chance(branches) }
+  if is_choice { return :choice(branches) }
+
+  // Otherwise the first events of a wide node would have nearly all of the probability.
+  rng.shuffle(edit branches)
+  :chance(branches)
+}
+
+fn pick(edit rng: random.Rng, numbers: [Int]) -> Int { numbers[rng.below(numbers.size)] }
+
+pub fn fraction(top: i128, bottom: i128) -> Fraction {
+  Fraction.from_big(Integer.from_i128(top), Integer.from_i128(bottom))
 }
 
 pub fn Sketch.tree(self) -> Tree fails decisions.Refusal | decisions.ZeroDenominator {
@@ -56,13 +103,13 @@ pub fn Sketch.tree(self) -> Tree fails decisions.Refusal | decisions.ZeroDenomin
     :end => Tree.end()
     :choice(branches) => Tree.choice(branches.map(b => Option {
       label: b.label,
-      payoff: Fraction.whole(b.payoff),
+      payoff: Fraction(b.payoff, parts),
       then: b.then.tree(),
     }))
     :chance(branches) => Tree.chance(branches.map(b => Event {
       label: b.label,
-      probability: Fraction(b.sixths, 6),
-      payoff: Fraction.whole(b.payoff),
+      probability: Fraction(b.share, parts),
+      payoff: Fraction(b.payoff, parts),
       then: b.then.tree(),
     }))
   }
@@ -95,32 +142,33 @@ pub fn Sketch.candidates(self) -> List<Candidate> {
 
 // Every plan for what follows a branch, with its endings as they look from before the branch.
 fn Branch.candidates(self) -> List<Candidate> {
-  if @sixths == 0 { return [Candidate { plan: :impossible, endings: [] }] }
+  if @share == 0 { return [Candidate { plan: :impossible, endings: [] }] }
 
   var candidates = @then.candidates()
   for edit candidate in candidates {
     for edit ending in candidate.endings {
       ending.path.insert(0, @label)
       ending.payoff += @payoff
-      ending.chance = ending.chance * @sixths / 6
+      ending.chance = ending.chance * @share / parts
     }
   }
 
   candidates
 }
 
-// The plan's expected payoff, times `certain`.
+// The plan's expected payoff, times `certain` and `parts`.
 pub fn Candidate.worth(self) -> Int { @endings.sum(ending => ending.chance * ending.payoff) }
 
 // The first of the plans that score highest.
-pub fn winner(candidates: [Candidate], score: fn(Candidate) -> Int) -> Candidate {
+pub fn winner(candidates: [Candidate], score: fn(Candidate) -> i128) -> Candidate {
   scores = candidates.map(score)
-  at = scores.find_where(each => each == scores.max()) else panic("every tree has a plan")
+  highest = scores.max()
+  at = scores.find_where(each => each == highest) else panic("every tree has a plan")
   candidates[at]
 }
 
-// The plan's worth if the payoff at `path` moved by top / bottom, times `bottom`.
-pub fn Candidate.worth_if_moved(self, path: [Text], top: Int, bottom: Int) -> Int {
+// The plan's worth if the payoff at `path` moved by top / bottom parts, times `bottom`.
+pub fn Candidate.worth_if_moved(self, path: [Text], top: i128, bottom: i128) -> i128 {
   @endings.sum(ending => {
     is_on_the_way = ending.path.first_items(path.size) == path
     ending.chance * (ending.payoff * bottom + if is_on_the_way { top } else { 0 })

@@ -30,19 +30,19 @@ test "the spread is sorted, combines equal totals and leaves out what can't happ
 }
 
 test "the outcomes are the endings of the best plan" (seed: u64) {
-  sketch = model.random_sketch(seed)
+  sketch = model.random_sketch(seed, each(model.Style.all))
   endings = model.winner(sketch.candidates(), candidate => candidate.worth()).endings
   tree = sketch.tree()
   expect tree.outcomes() == endings.map(ending => Outcome {
     path: ending.path,
-    payoff: Fraction.whole(ending.payoff),
+    payoff: Fraction(ending.payoff, model.parts),
     probability: Fraction(ending.chance, model.certain),
   })
 
   var chances = Map<Int, Int>()
   for ending in endings { chances.get_or_insert(ending.payoff, 0) += ending.chance }
   expect tree.spread() == chances.keys().sorted().map(payoff => Share {
-    payoff: Fraction.whole(payoff),
+    payoff: Fraction(payoff, model.parts),
     probability: Fraction(chances[payoff], model.certain),
   })
 }

@@ -39,9 +39,9 @@ test "nothing is planned after an event that can't happen" {
 }
 
 test "the plan is the first of the best, among all plans" (seed: u64) {
-  sketch = model.random_sketch(seed)
+  sketch = model.random_sketch(seed, each(model.Style.all))
   best = model.winner(sketch.candidates(), candidate => candidate.worth())
   tree = sketch.tree()
   expect tree.best_plan() == best.plan
-  expect tree.expected_payoff == Fraction(best.worth(), model.certain)
+  expect tree.expected_payoff == Fraction(best.worth(), model.certain * model.parts)
 }
