@@ -187,3 +187,40 @@ pub fn Sketch.payoffs(self) -> List<(List<Text>, Int)> {
 
   found
 }
+
+// The node that these branches lead to, or none if one of them isn't there.
+pub fn Sketch.node_at(self, path: [Text]) -> read Sketch? {
+  label = path.first() else return self
+  (:choice(branches) | :chance(branches)) = self else return none
+  branch = try branches.first_where(each => each.label == label)
+  branch.then.node_at(path[1..])
+}
+
+pub fn Sketch.set_payoff(edit self, path: [Text], payoff: Int) {
+  if edit self is :choice(branches) | :chance(branches) {
+    for edit branch in branches {
+      if branch.label != path[0] { continue }
+      if path.size == 1 {
+        branch.payoff = payoff
+      } else {
+        branch.then.set_payoff(path[1..], payoff)
+      }
+    }
+  }
+}
+
+// The path of every node, and paths that only just miss one, by a wrong, extra or skipped label.
+pub fn Sketch.paths_and_near_misses(self) -> List<List<Text>> {
+  var paths = Set<List<Text>>.of([[]])
+  for (path, _) in @payoffs() {
+    paths.add(path)
+    for at in 0..path.size {
+      paths.add(path[..at] + path[at + 1..])
+      for label in labels[..3] { paths.add(path[..at] + [label] + path[at + 1..]) }
+    }
+
+    paths.add(path + [path[path.size - 1]])
+  }
+
+  paths.keys()
+}

@@ -45,3 +45,32 @@ test "the plan is the first of the best, among all plans" (seed: u64) {
   expect tree.best_plan() == best.plan
   expect tree.expected_payoff == Fraction(best.worth(), model.certain * model.parts)
 }
+
+test "choice_after names the next step toward the plan's endings, and nothing else" (seed: u64) {
+  sketch = model.random_sketch(seed, each(model.Style.all))
+  endings = model.winner(sketch.candidates(), candidate => candidate.worth()).endings
+  plan = sketch.tree().best_plan()
+  for path in sketch.paths_and_near_misses() {
+    if sketch.node_at(path) is some(:choice(_))
+        and endings.first_where(each => each.path.first_items(path.size) == path) is some(ending) {
+      expect plan.choice_after(path) == ending.path[path.size]
+    } else {
+      expect plan.choice_after(path) is none
+    }
+  }
+}
+
+test "a printed plan indents each event, and leaves out those that lead to no choice" {
+  inner = Tree.chance([
+    event("dry", "1/2", "0", Tree.chance([event("calm", "1", "0")])),
+    event("wet", "1/2", "0", Tree.choice([option("wait", "0", Tree.choice([option("go", "0")]))])),
+  ])
+
+  tree = Tree.chance([
+    event("early", "1/2", "0", inner),
+    event("late", "1/2", "0", Tree.choice([option("stay", "0")])),
+  ])
+
+  expect "{tree.best_plan()}"
+    == "if early:\n  if wet:\n    choose wait\n    choose go\nif late:\n  choose stay"
+}

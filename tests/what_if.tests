@@ -1,5 +1,7 @@
-import decisions { NoSuchBranch, Tree }
-import ./samples { number, pump }
+import decisions { Fraction, NoSuchBranch, Tree }
+import random
+import ./model
+import ./samples { number, option, pump }
 
 test "a dearer test isn't worth taking" {
   tree = pump()
@@ -18,5 +20,47 @@ test "a change deep in the tree is folded back to the root" {
 test "a path that names no branch is refused" {
   path: List<Text> =
     each([], ["sell"], ["test", "new"], ["replace", "replace"], ["test", "worn", "sell"])
-  expect pump().with_payoff(path, number("0")) fails NoSuchBranch { .. }
+  expect pump().with_payoff(path, number("0")) fails NoSuchBranch(missing) and missing.path == path
+}
+
+test "a refusal names the path" {
+  expect "{NoSuchBranch { path: ["test", "new"] }}" == `the tree has no branch at ["test", "new"]`
+}
+
+test "only the branch that has exactly that label is changed" {
+  tree = Tree.choice([option("repair twice", "1"), option("Repair", "2"), option("repair", "5")])
+  expect tree.with_payoff(["repair"], number("0")).best_plan() == :choose("Repair", :done)
+}
+
+test "a path is accepted just when it names a branch" (seed: u64) {
+  sketch = model.random_sketch(seed, each(model.Style.all))
+  tree = sketch.tree()
+  for path in sketch.paths_and_near_misses() {
+    if not path.is_empty() and sketch.node_at(path) is not none {
+      expect tree.with_payoff(path, number("0")) succeeds
+      expect tree.break_even(path) succeeds
+    } else {
+      expect tree.with_payoff(path, number("0")) fails NoSuchBranch(missing)
+        and missing.path == path
+      expect tree.break_even(path) fails NoSuchBranch(missing) and missing.path == path
+    }
+  }
+}
+
+test "after several changes, a tree gives the answers of one that was built that way" (seed: u64) {
+  var sketch = model.random_sketch(seed, each(model.Style.all)), rng = random.new(seed)
+  var tree = sketch.tree()
+  payoffs = sketch.payoffs()
+  for _ in 0..4 {
+    (path, _) = rng.choice(payoffs) else return
+    payoff = (rng.below(25) - 12) * model.parts / 4
+    tree = tree.with_payoff(path, Fraction(payoff, model.parts))
+    sketch.set_payoff(path, payoff)
+
+    rebuilt = sketch.tree()
+    expect tree.expected_payoff == rebuilt.expected_payoff
+    expect tree.best_plan() == rebuilt.best_plan()
+    expect tree.outcomes() == rebuilt.outcomes()
+    expect tree.break_evens() == rebuilt.break_evens()
+  }
 }
