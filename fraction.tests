@@ -101,3 +101,53 @@ expect Fraction(-1, 1000).to_fixed(2) == "0.00"
 expect Fraction(25, 2).to_fixed(0) == "13"
 expect Fraction.whole(120).to_fixed(1) == "120.0"
 expect Fraction(-3, 4).to_float() == -0.75
+
+// Euclid's algorithm, which checks the library's `gcd` as well.
+fn Fraction.is_in_lowest_terms(self) -> Bool {
+  var a = @numerator.abs(), b = copy @denominator
+  while a.div_rem_floor(b) is some(division) { a = replace(edit b, division.remainder) }
+  a.to_int() == 1
+}
+
+// Numbers that are made from the same few factors have large common divisors.
+type Factor = Size where it < 6
+type Factors = List<Factor> where it.size <= 8
+
+fn product(factors: Factors) -> Integer {
+  choices = [-1, 2, 6, 1 << 62, 1_000_000_007, Int.max_value()]
+  var total = Integer.from_int(1)
+  for at in factors { total = total.mul_int(choices[at]) }
+  total
+}
+
+test "long fractions stay in lowest terms" (a: Factors, b: Factors, c: Factors, d: Factors) {
+  x = Fraction.from_big(product(a), product(b))
+  y = Fraction.from_big(product(c), product(d))
+  for number in [x, x.add(y), x.sub(y), x.mul(y)] { expect number.is_in_lowest_terms() }
+  expect x.add(y).sub(y) == x
+  expect x.mul(y).div(y) == x
+  expect Fraction.parse("{x}") == x
+}
+
+type Places = Size where 1 <= it <= 6
+
+test "a decimal is read digit for digit" (whole: u32, digits: u32, places: Places) {
+  (sign, factor) = each(("", 1), ("+", 1), ("-", -1))
+  unit = 10.pow(places)
+  decimals = Int(digits) % unit
+  text = "{sign}{whole}.{decimals.zero_pad(places)}"
+  top = factor * (Int(whole) * unit + decimals)
+  expect Fraction.parse(text) == Fraction(top, unit)
+  expect Fraction.parse("{text}%") == Fraction(top, unit * 100)
+}
+
+test "to_fixed gives the nearest decimal" (top: Small, bottom: Positive, places: Places) {
+  text = Fraction(top, bottom).to_fixed(places)
+  unit = 10.pow(places)
+  nearest = top.sign() * ((2 * top.abs() * unit + bottom) / (2 * bottom))
+  expect Fraction.parse(text) == Fraction(nearest, unit)
+  expect text.cut('.') is (_, some(decimals)) and decimals.size == places
+}
+
+expect "{ZeroDenominator {}}" == "a fraction can't have a denominator of zero"
+expect "{NotAFraction { text: "1e3" }}" == `"1e3" isn't a number such as 12, -0.75, 3/4 or 7.5%`

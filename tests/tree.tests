@@ -1,4 +1,4 @@
-import decisions { Tree }
+import decisions { Refusal, Tree }
 import ./samples { event, number, option, pump }
 
 expect Tree.end().expected_payoff == number("0")
@@ -52,3 +52,7 @@ test "a refusal says what the probabilities came to" {
 
   expect false
 }
+
+expect "{Refusal.no_options}" == "a choice needs at least one option"
+expect "{Refusal.repeated_label("a")}" == `two branches of one node are labeled "a"`
+expect "{Refusal.negative_probability("b")}" == `the probability of "b" is negative`
