@@ -57,6 +57,8 @@ fn Tree.follow_best(self) -> Plan {
 // Returns the option to take after following these branches from the root. Returns none if the plan
 // never goes that way, or has no choice to make there.
 pub fn Plan.choice_after(self, path: [Text]) -> Text? {
+  claim result == @first_choice_after(path)
+
   match self {
     :choose(label, _) if path.is_empty() => label
     :choose(label, rest) if label == path[0] => rest.choice_after(path[1..])
@@ -66,6 +68,14 @@ pub fn Plan.choice_after(self, path: [Text]) -> Text? {
     }
     else => none
   }
+}
+
+// A program that asks `choice_after` at each step follows the best plan. It's told the first of the
+// best options at each choice that it can reach that way, and nothing anywhere else.
+pub proof fn choice_after_follows_the_best_plan(tree: Tree, path: [Text]) {
+  claim tree.best_plan().choice_after(path) == tree.best_option_after(path)
+
+  followed_plan_advises_the_best(tree, tree.best_plan(), path)
 }
 
 // Prints a line for each choice, under the events that lead to it. An event that leads to no
@@ -158,6 +168,24 @@ spec fn Tree.settles_ties_early(self, plan: Plan) -> Bool {
       and every i in 0..events.size {
         if events[i].is_possible() { events[i].then.settles_ties_early(responses[i].plan) }
       }
+  }
+}
+
+// The label of the best option at the choice that the path leads to, if the path takes only best
+// options, and events that can happen.
+spec fn Tree.best_option_after(self, path: [Text]) -> Text? {
+  match @node {
+    :end => none
+    :choice(choice) => {
+      best = choice.options[choice.best]
+      label = path.first() else return best.label
+      if label == best.label { best.then.best_option_after(path[1..]) } else { none }
+    }
+    :chance(events) => {
+      label = try path.first()
+      at = try events.find_where(each => each.label == label)
+      if events[at].is_possible() { events[at].then.best_option_after(path[1..]) } else { none }
+    }
   }
 }
 

@@ -154,3 +154,37 @@ proof fn best_responses_reach_the_mean(events: [Event], responses: [Response], c
   rational.identities(event.payoff.value().plus(event.then.worth_of(responses[count - 1].plan)))
   rational.identities(event.worth())
 }
+
+// What `choice_after` reads from a plan, with no tree to go by.
+spec fn Plan.first_choice_after(self, path: [Text]) -> Text? {
+  match self {
+    :choose(taken, rest) => {
+      label = path.first() else return taken
+      if label == taken { rest.first_choice_after(path[1..]) } else { none }
+    }
+    :wait(responses) => {
+      label = try path.first()
+      at = try responses.find_where(each => each.event == label)
+      responses[at].plan.first_choice_after(path[1..])
+    }
+    :done | :impossible => none
+  }
+}
+
+proof fn followed_plan_advises_the_best(tree: Tree, plan: Plan, path: [Text]) {
+  require tree.is_followed_by(plan)
+  claim plan.first_choice_after(path) == tree.best_option_after(path)
+
+  label = path.first() else return
+  if tree.node is :choice(choice) and plan is :choose(_, rest) {
+    followed_plan_advises_the_best(choice.options[choice.best].then, rest, path[1..])
+  }
+
+  if tree.node is :chance(events) and plan is :wait(responses) {
+    prove responses.find_where(each => each.event == label)
+      == events.find_where(each => each.label == label)
+    if events.find_where(each => each.label == label) is some(at) and events[at].is_possible() {
+      followed_plan_advises_the_best(events[at].then, responses[at].plan, path[1..])
+    }
+  }
+}
