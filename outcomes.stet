@@ -8,6 +8,7 @@ pub data Outcome { path: List<Text>, payoff: Fraction, probability: Fraction }
 
 // Returns every way that the best plan can end, in the tree's order.
 pub fn Tree.outcomes(self) -> List<Outcome> {
+  claim as_endings(result) == @endings(@best_plan(), Ending.start())
   claim total_chance(result) == one()
   claim all_can_happen(result)
   claim mean_payoff(result) == @expected_payoff.value()
@@ -16,6 +17,7 @@ pub fn Tree.outcomes(self) -> List<Outcome> {
   proof rational.identities(@expected_payoff.value())
   var path = List<Text>(), found = List<Outcome>()
   @add_outcomes(edit path, Fraction.whole(0), Fraction.whole(1), edit found)
+  proof followed_plan_has_the_best_endings(self, @best_plan(), Ending.start())
   found
 }
 
@@ -28,8 +30,11 @@ fn Tree.add_outcomes(
   edit found: List<Outcome>,
 ) {
   spec weight = probability.value()
+  spec here = Ending { path: old path, payoff: payoff.value(), probability: weight }
 
   proved require zero().less_than(weight), all_can_happen(found)
+  claim path == old path
+  claim as_endings(found) == as_endings(old found) + @best_endings(here)
   claim all_can_happen(found)
   claim total_chance(found) == total_chance(old found).plus(weight)
   claim mean_payoff(found)
@@ -59,6 +64,8 @@ fn Tree.add_outcomes(
     :chance(events) => for at, event in events {
       spec share = total_probability(events[..at])
 
+      invariant path == here.path
+      invariant as_endings(found) == as_endings(before) + best_endings_of_events(events, at, here)
       invariant total_chance(found) == total_chance(before).plus(weight.times(share))
       invariant mean_payoff(found) == mean_payoff(before)
         .plus(weight.times(payoff.value().times(share).plus(mean_worth(events[..at]))))
@@ -147,6 +154,58 @@ fn merge(left: [Share], right: [Share]) -> List<Share> {
 }
 
 // The claims above are written in terms of these definitions, which are never compiled.
+
+// A way through the tree, with all that's been paid along it and the chance of going that way.
+spec data Ending { path: [Text], payoff: Rational, probability: Rational }
+
+spec fn Ending.start() -> Ending { Ending { path: [], payoff: zero(), probability: one() } }
+
+spec fn Ending.after_option(self, option: Option) -> Ending {
+  Ending { ..self, path: @path + [option.label], payoff: @payoff.plus(option.payoff.value()) }
+}
+
+spec fn Ending.after_event(self, event: Event) -> Ending {
+  Ending {
+    path: @path + [event.label],
+    payoff: @payoff.plus(event.payoff.value()),
+    probability: @probability.times(event.probability.value()),
+  }
+}
+
+// Each way that a plan can end, if it starts here. This goes by the plan, and not by the fold.
+spec fn Tree.endings(self, plan: Plan, here: Ending) -> [Ending] {
+  match (@node, plan) {
+    (:end, :done) => [here]
+    (:choice(choice), :choose(label, rest)) => {
+      at = choice.position(label) else return []
+      choice.options[at].then.endings(rest, here.after_option(choice.options[at]))
+    }
+    (:chance(events), :wait(responses)) =>
+      endings_of_responses(events, responses, events.size, here)
+    else => []
+  }
+}
+
+// The endings that follow the first `count` events.
+spec fn endings_of_responses(
+  events: [Event],
+  responses: [Response],
+  count: Int,
+  here: Ending,
+) -> [Ending] {
+  if not 0 < count <= min(events.size, responses.size) { return [] }
+  event = events[count - 1]
+  endings_of_responses(events, responses, count - 1, here)
+    + event.then.endings(responses[count - 1].plan, here.after_event(event))
+}
+
+spec fn as_endings(outcomes: [Outcome]) -> [Ending] {
+  outcomes.map(each => Ending {
+    path: each.path,
+    payoff: each.payoff.value(),
+    probability: each.probability.value(),
+  })
+}
 
 spec fn all_can_happen(outcomes: [Outcome]) -> Bool {
   every outcome in outcomes { zero().less_than(outcome.probability.value()) }

@@ -1,6 +1,80 @@
-// The algebra that keeps the running totals of outcomes right.
+// Why the outcomes are those of the best plan, and the algebra that keeps their totals right.
 
 part of decisions
+
+// The endings that `add_outcomes` finds, by going where the fold found it best to go.
+spec fn Tree.best_endings(self, here: Ending) -> [Ending] {
+  match @node {
+    :end => [here]
+    :choice(choice) => {
+      option = choice.options[choice.best]
+      option.then.best_endings(here.after_option(option))
+    }
+    :chance(events) => best_endings_of_events(events, events.size, here)
+  }
+}
+
+spec fn best_endings_of_events(events: [Event], count: Int, here: Ending) -> [Ending] {
+  if not 0 < count <= events.size { return [] }
+  event = events[count - 1]
+  earlier = best_endings_of_events(events, count - 1, here)
+  if event.is_possible() {
+    earlier + event.then.best_endings(here.after_event(event))
+  } else {
+    earlier
+  }
+}
+
+proof fn followed_plan_has_the_best_endings(tree: Tree, plan: Plan, here: Ending) {
+  require tree.is_followed_by(plan)
+  claim tree.endings(plan, here) == tree.best_endings(here)
+
+  if tree.node is :choice(choice) and plan is :choose(label, rest) {
+    option = choice.options[choice.best]
+    prove choice.position(label) == choice.best
+    followed_plan_has_the_best_endings(option.then, rest, here.after_option(option))
+  }
+
+  if tree.node is :chance(events) and plan is :wait(responses) {
+    prove every i in 0..events.size { has_the_best_endings(events[i], responses[i], here) } by {
+      if events[i].is_possible() {
+        followed_plan_has_the_best_endings(
+          events[i].then,
+          responses[i].plan,
+          here.after_event(events[i]),
+        )
+      }
+    }
+
+    responses_have_the_best_endings(events, responses, events.size, here)
+  }
+}
+
+spec fn has_the_best_endings(event: Event, response: Response, here: Ending) -> Bool {
+  found = event.then.endings(response.plan, here.after_event(event))
+  if event.is_possible() {
+    found == event.then.best_endings(here.after_event(event))
+  } else {
+    found.size == 0
+  }
+}
+
+proof fn responses_have_the_best_endings(
+  events: [Event],
+  responses: [Response],
+  count: Int,
+  here: Ending,
+) {
+  require 0 <= count <= events.size, responses.size == events.size
+  require every i in 0..events.size { has_the_best_endings(events[i], responses[i], here) }
+  decreases count
+  claim endings_of_responses(events, responses, count, here)
+    == best_endings_of_events(events, count, here)
+
+  if count > 0 {
+    responses_have_the_best_endings(events, responses, count - 1, here)
+  }
+}
 
 // What one event adds to the totals, at a chance node that's reached with the probability `weight`
 // after `paid` has been paid.
