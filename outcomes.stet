@@ -96,6 +96,8 @@ pub data Share { payoff: Fraction, probability: Fraction }
 
 // Returns each total that the best plan can pay, once, from the lowest to the highest.
 pub fn Tree.spread(self) -> List<Share> {
+  claim is_rising(result) and all_can_be_paid(result)
+  claim if @outcomes() returns outcomes { has_the_same_chances(result, outcomes) }
   claim total_share(result) == one()
 
   spread_of(@outcomes())
@@ -104,6 +106,9 @@ pub fn Tree.spread(self) -> List<Share> {
 // A merge sort that combines equal payoffs as they meet.
 fn spread_of(outcomes: [Outcome]) -> List<Share> {
   decreases outcomes.size
+  proved require all_can_happen(outcomes)
+  claim is_rising(result) and all_can_be_paid(result)
+  claim has_the_same_chances(result, outcomes)
   claim total_share(result) == total_chance(outcomes)
 
   match outcomes {
@@ -112,18 +117,34 @@ fn spread_of(outcomes: [Outcome]) -> List<Share> {
     else => {
       half = outcomes.size / 2
       proof chances_split(outcomes, half)
+      prove every amount: Rational {
+        chance_of_paying(outcomes, amount) == chance_of_paying(outcomes[..half], amount)
+          .plus(chance_of_paying(outcomes[half..], amount))
+      } by {
+        chances_of_paying_split(outcomes, half, amount)
+      }
+
       merge(spread_of(outcomes[..half]), spread_of(outcomes[half..]))
     }
   }
 }
 
 fn merge(left: [Share], right: [Share]) -> List<Share> {
+  proved require is_rising(left), is_rising(right), all_can_be_paid(left), all_can_be_paid(right)
+  claim is_rising(result) and all_can_be_paid(result)
+  claim is_sum_of(result, left, right)
   claim total_share(result) == total_share(left).plus(total_share(right))
 
   var merged = List<Share>(), i: Size = 0, j: Size = 0
   while i < left.size or j < right.size {
     invariant total_share(merged) == total_share(left[..i]).plus(total_share(right[..j]))
+    invariant is_sum_of(merged, left[..i], right[..j])
+    invariant is_rising(merged) and all_can_be_paid(merged)
+    invariant comes_before(merged, left, i) and comes_before(merged, right, j)
 
+    spec earlier = merged
+    spec from_left = i
+    spec from_right = j
     proof one_more_share(left, i, right, j)
     order = if j == right.size {
       -1
@@ -140,6 +161,7 @@ fn merge(left: [Share], right: [Share]) -> List<Share> {
       merged.push(right[j])
       j += 1
     } else {
+      proof rational.sum_is_positive(left[i].probability.value(), right[j].probability.value())
       merged.push(Share {
         payoff: left[i].payoff,
         probability: left[i].probability.add(right[j].probability),
@@ -148,6 +170,9 @@ fn merge(left: [Share], right: [Share]) -> List<Share> {
       i += 1
       j += 1
     }
+
+    proof rational.identities(merged[earlier.size].probability.value())
+    proof one_more_payoff(earlier, merged[earlier.size], left, from_left, i, right, from_right, j)
   }
 
   merged
@@ -225,4 +250,34 @@ spec fn mean_payoff(outcomes: [Outcome]) -> Rational {
 spec fn total_share(shares: [Share]) -> Rational {
   last = shares.last() else return zero()
   total_share(shares[..shares.size - 1]).plus(last.probability.value())
+}
+
+// Each share pays more than the one before it, so no payoff is listed twice.
+spec fn is_rising(shares: [Share]) -> Bool {
+  every i in 1..shares.size {
+    shares[i - 1].payoff.value().less_than(shares[i].payoff.value())
+  }
+}
+
+spec fn all_can_be_paid(shares: [Share]) -> Bool {
+  every share in shares { zero().less_than(share.probability.value()) }
+}
+
+// For any amount at all, the spread and the outcomes agree on the chance of being paid just that.
+spec fn has_the_same_chances(shares: [Share], outcomes: [Outcome]) -> Bool {
+  every amount: Rational {
+    share_paying(shares, amount) == chance_of_paying(outcomes, amount)
+  }
+}
+
+spec fn chance_of_paying(outcomes: [Outcome], amount: Rational) -> Rational {
+  last = outcomes.last() else return zero()
+  earlier = chance_of_paying(outcomes[..outcomes.size - 1], amount)
+  if last.payoff.value() == amount { earlier.plus(last.probability.value()) } else { earlier }
+}
+
+spec fn share_paying(shares: [Share], amount: Rational) -> Rational {
+  last = shares.last() else return zero()
+  earlier = share_paying(shares[..shares.size - 1], amount)
+  if last.payoff.value() == amount { earlier.plus(last.probability.value()) } else { earlier }
 }

@@ -229,3 +229,13 @@ pub proof fn sums_keep_order(a: Rational, b: Rational, c: Rational, d: Rational)
   // Raise one term at a time.
   order_is_transitive(a.plus(c), a.plus(d), b.plus(d))
 }
+
+pub proof fn sum_is_positive(x: Rational, y: Rational) {
+  require zero().less_than(x), zero().less_than(y)
+  claim zero().less_than(x.plus(y))
+
+  identities(x)
+  adding_keeps_order(x, zero(), y)
+  order_is_total(zero(), y)
+  order_is_transitive(x, x.plus(y), zero())
+}

@@ -176,3 +176,65 @@ proof fn one_more_share(left: [Share], i: Int, right: [Share], j: Int) {
     rational.sums_regroup(a, left[i].probability.value(), b, right[j].probability.value())
   }
 }
+
+proof fn chances_of_paying_split(outcomes: [Outcome], at: Int, amount: Rational) {
+  require 0 <= at <= outcomes.size
+  decreases outcomes.size
+  claim chance_of_paying(outcomes, amount)
+    == chance_of_paying(outcomes[..at], amount).plus(chance_of_paying(outcomes[at..], amount))
+
+  rational.identities(chance_of_paying(outcomes, amount))
+  if at == outcomes.size { return }
+  last = outcomes.size - 1
+  chances_of_paying_split(outcomes[..last], at, amount)
+  rational.sum_associates(
+    chance_of_paying(outcomes[..at], amount),
+    chance_of_paying(outcomes[at..last], amount),
+    outcomes[last].probability.value(),
+  )
+}
+
+spec fn is_sum_of(merged: [Share], left: [Share], right: [Share]) -> Bool {
+  every amount: Rational {
+    share_paying(merged, amount) == share_paying(left, amount).plus(share_paying(right, amount))
+  }
+}
+
+// All that's been merged pays less than the next share on one side.
+spec fn comes_before(merged: [Share], side: [Share], next: Int) -> Bool {
+  last = merged.last() else return true
+  share = side.get(next) else return true
+  last.payoff.value().less_than(share.payoff.value())
+}
+
+// A step of a merge adds one share, which stands for `left[i..next_i]` and `right[j..next_j]`.
+proof fn one_more_payoff(
+  merged: [Share],
+  share: Share,
+  left: [Share],
+  i: Int,
+  next_i: Int,
+  right: [Share],
+  j: Int,
+  next_j: Int,
+) {
+  spec p = if next_i > i { left[i].probability.value() } else { zero() }
+  spec q = if next_j > j { right[j].probability.value() } else { zero() }
+
+  require 0 <= i <= next_i <= min(i + 1, left.size), 0 <= j <= next_j <= min(j + 1, right.size)
+  require next_i == i or left[i].payoff.value() == share.payoff.value()
+  require next_j == j or right[j].payoff.value() == share.payoff.value()
+  require share.probability.value() == p.plus(q)
+  require is_sum_of(merged, left[..i], right[..j])
+
+  claim is_sum_of(merged + [share], left[..next_i], right[..next_j])
+
+  prove every amount: Rational {
+    share_paying(merged + [share], amount)
+      == share_paying(left[..next_i], amount).plus(share_paying(right[..next_j], amount))
+  } by {
+    rational.sums_regroup(share_paying(left[..i], amount), share_paying(right[..j], amount), p, q)
+    rational.identities(share_paying(left[..i], amount))
+    rational.identities(share_paying(right[..j], amount))
+  }
+}
