@@ -3,7 +3,7 @@
 
 pub module
 
-part plan, outcomes, what_if, break_even, proofs/plan, proofs/outcomes
+part plan, outcomes, what_if, break_even, proofs/plan, proofs/outcomes, proofs/what_if
 
 import ./fraction
 import ./rational { one, zero }
