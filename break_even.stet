@@ -98,9 +98,14 @@ type Leeway =
   | unreachable     // No plan comes here, since an event on the way has probability 0.
 
 type Margin { distance: Fraction, changes_at_tie: Bool }
+  // It takes some move to change the plan.
+  claim not zero().passes(@distance.value(), @changes_at_tie)
 
 // Works out the leeway of one of a node's branches from that of the node.
 fn Leeway.into_branch(self, tree: Tree, at: Size) -> Leeway {
+  proved require at < tree.limbs().size
+  claim @leads_into_branch(result, tree, at)
+
   match tree.node {
     :end => panic("a leaf has no branches")
     :choice(choice) => if at == choice.best {
@@ -114,6 +119,9 @@ fn Leeway.into_branch(self, tree: Tree, at: Size) -> Leeway {
 
 // The best option also has to stay ahead of the runner-up.
 fn Leeway.into_best(self, choice: Choice) -> Leeway {
+  proved require choice.is_folded()
+  claim @leads_into_best(result, choice)
+
   match self {
     :unopposed => if choice.lead() is some(lead) { :ahead(lead) } else { :unopposed }
     :ahead(margin) => if choice.lead() is some(lead) { :ahead(margin.tighter(lead)) } else { self }
@@ -123,7 +131,12 @@ fn Leeway.into_best(self, choice: Choice) -> Leeway {
 
 // Any other option has to catch up with the best one before it affects anything.
 fn Leeway.into_other(self, choice: Choice, at: Size, best_worth: Fraction) -> Leeway {
+  proved require choice.is_folded(), at < choice.options.size, best_worth.value() == choice.worth()
+  claim @leads_into_other(result, choice, at)
+
   gap = best_worth.sub(choice.options[at].expected_payoff())
+  proof rational.sign_of_difference(choice.worth(), choice.options[at].worth())
+  proof if self is :behind(margin) { gap_adds_to_margin(margin, gap.value(), at < choice.best) }
   match self {
     :unopposed | :ahead(_) => :behind(Margin { distance: gap, changes_at_tie: at < choice.best })
     // The plan turned away at an earlier choice, so it's the order there that settles a tie.
@@ -134,7 +147,15 @@ fn Leeway.into_other(self, choice: Choice, at: Size, best_worth: Fraction) -> Le
 
 // The less likely an event is, the further it has to move to have the same effect.
 fn Leeway.into_event(self, probability: Fraction) -> Leeway {
+  proved require zero().at_most(probability.value())
+  claim @leads_into_event(result, probability.value())
+
+  proof no_chance_upsets_nothing(self)
   scale = Fraction.whole(1).div(probability) else return :unreachable
+  proof if self is :ahead(margin) | :behind(margin) {
+    margin_scales(margin, probability.value(), scale.value())
+  }
+
   match self {
     :ahead(margin) => :ahead(Margin { ..margin, distance: margin.distance.mul(scale) })
     :behind(margin) => :behind(Margin { ..margin, distance: margin.distance.mul(scale) })
@@ -144,10 +165,16 @@ fn Leeway.into_event(self, probability: Fraction) -> Leeway {
 
 // How far the best option is ahead of the rest, or none if it's the only one.
 fn Choice.lead(self) -> Margin? {
+  proved require @is_folded()
+  claim @is_lead(result, @options.size)
+
   best_worth = @options[@best].expected_payoff()
   var lead: Margin? = none
   for at, option in @options {
+    invariant @is_lead(lead, at)
+
     if at == @best { continue }
+    proof rational.sign_of_difference(@worth(), option.worth())
     margin = Margin {
       distance: best_worth.sub(option.expected_payoff()),
       changes_at_tie: at < @best,
@@ -161,6 +188,16 @@ fn Choice.lead(self) -> Margin? {
 
 // Returns whichever margin is used up first.
 fn Margin.tighter(self, other: Margin) -> Margin {
+  claim every move: Rational {
+    result.is_used_up_by(move) == (@is_used_up_by(move) or other.is_used_up_by(move))
+  }
+
+  proof {
+    nearer_margin_is_used_up_first(self, other)
+    nearer_margin_is_used_up_first(other, self)
+    rational.order_is_total(@distance.value(), other.distance.value())
+  }
+
   order = @distance.compare(other.distance)
   if order < 0 or (order == 0 and @changes_at_tie) { self } else { other }
 }

@@ -3,7 +3,14 @@
 
 pub module
 
-part plan, outcomes, what_if, break_even, proofs/plan, proofs/outcomes, proofs/what_if
+part plan
+part outcomes
+part what_if
+part break_even
+part proofs/plan
+part proofs/outcomes
+part proofs/what_if
+part proofs/leeway
 
 import ./fraction
 import ./rational { one, zero }

@@ -83,6 +83,10 @@ pub spec fn Rational.at_most(self, other: Rational) -> Bool {
 
 pub spec fn Rational.less_than(self, other: Rational) -> Bool { not other.at_most(self) }
 
+pub spec fn Rational.passes(self, mark: Rational, or_ties: Bool) -> Bool {
+  if or_ties { mark.at_most(self) } else { mark.less_than(self) }
+}
+
 // Any numerator and denominator can stand for their ratio, in lowest terms or not.
 
 pub proof fn equal_ratios(a: Int, b: Int, c: Int, d: Int) {
@@ -238,4 +242,103 @@ pub proof fn sum_is_positive(x: Rational, y: Rational) {
   adding_keeps_order(x, zero(), y)
   order_is_total(zero(), y)
   order_is_transitive(x, x.plus(y), zero())
+}
+
+// The laws of subtraction.
+
+pub proof fn negation_cancels(x: Rational) {
+  claim x.minus(x) == zero() and x.negated().plus(x) == zero()
+
+  is_a_ratio(x)
+  negation_of_ratio(x.top, x.bottom)
+  sum_of_ratios(x.top, x.bottom, -x.top, x.bottom)
+  equal_ratios(0, x.bottom * x.bottom, 0, 1)
+  commutes(x, x.negated())
+}
+
+pub proof fn subtraction_undoes_addition(x: Rational, y: Rational) {
+  claim x.minus(y).plus(y) == x and x.plus(y).minus(y) == x
+
+  negation_cancels(y)
+  identities(x)
+  sum_associates(x, y.negated(), y)
+  sum_associates(x, y, y.negated())
+}
+
+pub proof fn differences_chain(x: Rational, y: Rational, z: Rational) {
+  claim x.minus(y).plus(y.minus(z)) == x.minus(z)
+  claim x.minus(z).minus(y.minus(z)) == x.minus(y)
+
+  sum_associates(x.minus(y), y, z.negated())
+  subtraction_undoes_addition(x, y)
+  subtraction_undoes_addition(x.minus(y), y.minus(z))
+}
+
+pub proof fn difference_reverses(x: Rational, y: Rational) {
+  claim x.minus(y).negated() == y.minus(x)
+
+  differences_chain(x, y, x)
+  negation_cancels(x)
+  commutes(x.minus(y), y.minus(x))
+  subtraction_undoes_addition(y.minus(x), x.minus(y))
+  identities(x.minus(y).negated())
+}
+
+pub proof fn common_term_cancels(x: Rational, y: Rational, common: Rational) {
+  claim x.plus(common).minus(y.plus(common)) == x.minus(y)
+  claim common.plus(x).minus(common.plus(y)) == x.minus(y)
+
+  differences_chain(x.plus(common), y.plus(common), common)
+  subtraction_undoes_addition(x, common)
+  subtraction_undoes_addition(y, common)
+  commutes(x, common)
+  commutes(y, common)
+}
+
+pub proof fn distributes_over_difference(x: Rational, y: Rational, z: Rational) {
+  claim x.times(y.minus(z)) == x.times(y).minus(x.times(z))
+
+  distributes(x, y.minus(z), z)
+  subtraction_undoes_addition(y, z)
+  subtraction_undoes_addition(x.times(y.minus(z)), x.times(z))
+}
+
+pub proof fn product_of_negation(x: Rational, y: Rational) {
+  claim x.times(y.negated()) == x.times(y).negated()
+
+  distributes_over_difference(x, zero(), y)
+  identities(x)
+  identities(y.negated())
+  identities(x.times(y).negated())
+}
+
+// A term can move to the other side of a comparison.
+pub proof fn term_moves(x: Rational, y: Rational, z: Rational) {
+  claim x.minus(y).at_most(z) == x.at_most(z.plus(y))
+  claim z.at_most(x.minus(y)) == z.plus(y).at_most(x)
+
+  subtraction_undoes_addition(x, y)
+  commutes(y, x.minus(y))
+  commutes(y, z)
+  adding_keeps_order(y, x.minus(y), z)
+  adding_keeps_order(y, z, x.minus(y))
+}
+
+pub proof fn sign_of_difference(x: Rational, y: Rational) {
+  claim x.minus(y).at_most(zero()) == x.at_most(y)
+  claim zero().at_most(x.minus(y)) == y.at_most(x)
+
+  term_moves(x, y, zero())
+  identities(y)
+}
+
+pub proof fn order_of_differences(x: Rational, y: Rational, common: Rational) {
+  claim x.minus(common).at_most(y.minus(common)) == x.at_most(y)
+  claim common.minus(x).at_most(common.minus(y)) == y.at_most(x)
+
+  term_moves(x, common, y.minus(common))
+  subtraction_undoes_addition(y, common)
+  term_moves(common, x, common.minus(y))
+  subtraction_undoes_addition(common, y)
+  adding_keeps_order(common.minus(y), y, x)
 }
