@@ -21,6 +21,9 @@ pub data BreakEven {
 
 // Returns true if a different plan would win with this payoff on the branch.
 pub fn BreakEven.is_passed_by(self, payoff: Fraction) -> Bool {
+  claim result == is_past(self, payoff.value())
+
+  proof rational.order_is_total(payoff.value(), @point.value())
   order = payoff.compare(@point)
   if order == 0 { return @changes_at_point }
   match @direction {
@@ -44,16 +47,55 @@ pub BreakEven is Shown {
 
 // Returns one payoff's break-even point, or none if the plan is the same whatever that payoff is.
 pub fn Tree.break_even(self, path: [Text]) -> BreakEven? fails NoSuchBranch {
+  claim succeeds == (@payoff_at(path) is not none)
+  claim if succeeds { @predicts(:unopposed, path, result) }
+  claim if succeeds and result is some(found) { found.path == path }
+
   var tree: read Tree = self, leeway = Leeway.unopposed
   for depth, label in path {
+    invariant @payoff_at(path) == tree.payoff_at(path[depth..])
+    invariant every found: BreakEven? {
+      if tree.predicts(leeway, path[depth..], found) { @predicts(:unopposed, path, found) }
+    }
+
     branches = tree.branches()
+    proof payoff_is_in_a_limb(tree, path[depth..])
     at = branches.find_where(each => each.label == label) else break
+    spec outer = leeway
     leeway = leeway.into_branch(tree, at)
+    prove every found: BreakEven? {
+      if tree.limbs()[at].predicts(leeway, path[depth + 1..], found) {
+        tree.predicts(outer, path[depth..], found)
+      }
+    } by {
+      prediction_rises(tree, outer, leeway, at, path[depth..], found)
+    }
+
     if depth == path.size - 1 { return leeway.break_even(path, branches[at].payoff) }
     tree = branches[at].then
   }
 
   fail NoSuchBranch { path }
+}
+
+// Whatever amount is put in a payoff's place, a different plan wins exactly when that amount is
+// past the payoff's break-even point. If it has none, the plan stays the same.
+pub proof fn plan_changes_just_past_the_point(tree: Tree, path: [Text], amount: Fraction) {
+  claim if tree.break_even(path) returns found and tree.with_payoff(path, amount) returns changed {
+    (changed.best_plan() != tree.best_plan())
+      == (found is some(point) and point.is_passed_by(amount))
+  }
+
+  if tree.with_payoff(path, amount) returns changed {
+    replanning_changes_the_plan(
+      tree,
+      changed,
+      path,
+      amount.value(),
+      tree.best_plan(),
+      changed.best_plan(),
+    )
+  }
 }
 
 // Returns the break-even point of every payoff that has one, in the tree's order.
@@ -81,6 +123,13 @@ fn Tree.add_break_evens(self, edit path: List<Text>, leeway: Leeway, edit found:
 type Branch { label: Str, payoff: read Fraction, then: read Tree }
 
 fn Tree.branches(self) -> List<Branch> {
+  claim result.size == @limbs().size
+  claim every i, limb in @limbs() {
+    result[i].label == limb.label
+      and result[i].payoff.value() == limb.payoff
+      and identical(result[i].then, limb.then)
+  }
+
   match @node {
     :end => []
     :choice(choice) =>
@@ -203,6 +252,13 @@ fn Margin.tighter(self, other: Margin) -> Margin {
 }
 
 fn Leeway.break_even(self, path: [Text], payoff: Fraction) -> BreakEven? {
+  claim @is_told_by(result, payoff.value())
+  claim if result is some(found) { found.path == path }
+
+  proof if self is :ahead(margin) | :behind(margin) {
+    point_is_where_the_margin_ends(margin, payoff.value())
+  }
+
   (direction, point, margin) = match self {
     :ahead(margin) => (Direction.falls, payoff.sub(margin.distance), margin)
     :behind(margin) => (Direction.rises, payoff.add(margin.distance), margin)
@@ -215,5 +271,41 @@ fn Leeway.break_even(self, path: [Text], payoff: Fraction) -> BreakEven? {
     point,
     distance: margin.distance,
     changes_at_point: margin.changes_at_tie,
+  }
+}
+
+// The claims above are written in terms of these definitions, which are never compiled.
+
+spec fn is_past(found: BreakEven?, amount: Rational) -> Bool {
+  some(break_even) = found else return false
+  match break_even.direction {
+    :falls => break_even.point.value().passes(amount, break_even.changes_at_point)
+    :rises => amount.passes(break_even.point.value(), break_even.changes_at_point)
+  }
+}
+
+// The point is `distance` away from the payoff, in its direction.
+spec fn is_measured_from(found: BreakEven?, payoff: Rational) -> Bool {
+  some(break_even) = found else return true
+  distance = break_even.distance.value()
+  zero().at_most(distance)
+    and break_even.point.value() == match break_even.direction {
+      :falls => payoff.minus(distance)
+      :rises => payoff.plus(distance)
+    }
+}
+
+// With any amount at the path, this part of the tree upsets its leeway just when that amount is
+// past the point. At the root nothing opposes the plan, so that's just when the plan changes.
+spec fn Tree.predicts(self, leeway: Leeway, path: [Text], found: BreakEven?) -> Bool {
+  opaque
+
+  @payoff_at(path) is some(payoff) and is_measured_from(found, payoff) and every changed: Tree {
+    every amount: Rational {
+      if @becomes(changed, path, amount) {
+        is_past(found, amount)
+          == leeway.is_upset_by(@shift_to(changed), @is_replanned(changed, path))
+      }
+    }
   }
 }
