@@ -100,21 +100,68 @@ pub proof fn plan_changes_just_past_the_point(tree: Tree, path: [Text], amount: 
 
 // Returns the break-even point of every payoff that has one, in the tree's order.
 pub fn Tree.break_evens(self) -> List<BreakEven> {
+  claim @predicts_all(result)
+  claim every path: [Text] {
+    if @payoff_at(path) is not none { @is_covered(path, result) }
+  }
+
   var path = List<Text>(), found = List<BreakEven>()
-  @add_break_evens(edit path, :unopposed, edit found)
+  @add_break_evens(edit path, :unopposed, edit found, proof_only(self))
+  proof covers_every_payoff(self, found)
   found
 }
 
-fn Tree.add_break_evens(self, edit path: List<Text>, leeway: Leeway, edit found: List<BreakEven>) {
-  claim terminates
+// The list misses no change of plan, and foretells none that wouldn't happen.
+pub proof fn plan_changes_just_past_a_listed_point(tree: Tree, path: [Text], amount: Fraction) {
+  claim if tree.break_evens() returns listed and tree.with_payoff(path, amount) returns changed {
+    (changed.best_plan() != tree.best_plan())
+      == any point in listed { point.path == path and is_past(point, amount.value()) }
+  }
 
+  if tree.break_evens() returns listed and tree.with_payoff(path, amount) returns changed {
+    replanning_changes_the_plan(
+      tree,
+      changed,
+      path,
+      amount.value(),
+      tree.best_plan(),
+      changed.best_plan(),
+    )
+    list_predicts_replanning(tree, changed, path, amount.value(), listed)
+  }
+}
+
+fn Tree.add_break_evens(
+  self,
+  edit path: List<Text>,
+  leeway: Leeway,
+  edit found: List<BreakEven>,
+  root: ProofOnly<Tree>,
+) {
+  spec here = old path
+  spec before = old found
+
+  proved require @stands_in(root, path, leeway), root.predicts_all(found)
+  claim terminates
+  claim path == here and root.predicts_all(found)
+  claim keeps_paths(before, found) and @covers(root, here, found, @limbs().size)
+
+  proof covers_none_at_first(self, root, here, found)
   for at, branch in @branches() {
+    invariant path == here and root.predicts_all(found)
+    invariant keeps_paths(before, found) and @covers(root, here, found, at)
+
+    spec earlier = found
     inner = leeway.into_branch(self, at)
+    proof limb_stands_in(self, root, here, leeway, inner, at)
     path.push(branch.label)
     if inner.break_even(path, branch.payoff) is some(break_even) { found.push(break_even) }
+    prove keeps_paths(earlier, found) and root.is_covered(path, found)
+    spec with_own = found
 
     // allow(deep-input): This goes only as deep as the tree, like the other walks.
-    branch.then.add_break_evens(edit path, inner, edit found)
+    branch.then.add_break_evens(edit path, inner, edit found, root)
+    proof one_more_limb_is_covered(self, root, here, at, earlier, with_own, found)
     _ = path.pop()
   }
 }
@@ -308,4 +355,17 @@ spec fn Tree.predicts(self, leeway: Leeway, path: [Text], found: BreakEven?) -> 
       }
     }
   }
+}
+
+spec fn Tree.predicts_all(self, listed: [BreakEven]) -> Bool {
+  every found in listed { @predicts(:unopposed, found.path, found) }
+}
+
+// The list has a point for this path, unless no amount there would change the plan.
+spec fn Tree.is_covered(self, path: [Text], listed: [BreakEven]) -> Bool {
+  lists_path(listed, path) or @predicts(:unopposed, path, none)
+}
+
+spec fn lists_path(listed: [BreakEven], path: [Text]) -> Bool {
+  listed.map(each => each.path).has(path)
 }

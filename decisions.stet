@@ -10,7 +10,7 @@ part break_even
 part proofs/plan
 part proofs/outcomes
 part proofs/what_if
-part proofs/leeway, proofs/break_even
+part proofs/leeway, proofs/break_even, proofs/break_evens
 
 import ./fraction
 import ./rational { one, zero }
