@@ -23,7 +23,6 @@ pub data BreakEven {
 pub fn BreakEven.is_passed_by(self, payoff: Fraction) -> Bool {
   claim result == is_past(self, payoff.value())
 
-  proof rational.order_is_total(payoff.value(), @point.value())
   order = payoff.compare(@point)
   if order == 0 { return @changes_at_point }
   match @direction {
@@ -107,7 +106,6 @@ pub fn Tree.break_evens(self) -> List<BreakEven> {
 
   var path = List<Text>(), found = List<BreakEven>()
   @add_break_evens(edit path, :unopposed, edit found, proof_only(self))
-  proof covers_every_payoff(self, found)
   found
 }
 
@@ -291,7 +289,6 @@ fn Margin.tighter(self, other: Margin) -> Margin {
   proof {
     nearer_margin_is_used_up_first(self, other)
     nearer_margin_is_used_up_first(other, self)
-    rational.order_is_total(@distance.value(), other.distance.value())
   }
 
   order = @distance.compare(other.distance)

@@ -10,7 +10,9 @@ part break_even
 part proofs/plan
 part proofs/outcomes
 part proofs/what_if
-part proofs/leeway, proofs/break_even, proofs/break_evens
+part proofs/leeway
+part proofs/break_even
+part proofs/break_evens
 
 import ./fraction
 import ./rational { one, zero }

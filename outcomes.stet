@@ -139,7 +139,6 @@ fn merge(left: [Share], right: [Share]) -> List<Share> {
   while i < left.size or j < right.size {
     invariant total_share(merged) == total_share(left[..i]).plus(total_share(right[..j]))
     invariant is_sum_of(merged, left[..i], right[..j])
-    invariant is_rising(merged) and all_can_be_paid(merged)
     invariant comes_before(merged, left, i) and comes_before(merged, right, j)
 
     spec earlier = merged

@@ -28,8 +28,10 @@ proof fn lowest_terms_are_unique(a: Int, b: Int, c: Int, d: Int) {
   scaling_keeps_order(a - whole * b, b, d)
   scaling_keeps_order(0, c - whole * d, b)
 
-  // Equal ratios have the same whole part, and so equal remainders for Euclid to go on with.
+  // Equal ratios have the same whole part.
   prove c.floor_div(d) == whole
+
+  // So they leave equal remainders for Euclid to go on with.
   prove (a - whole * b) * d == (c - whole * d) * b
   if a != whole * b { lowest_terms_are_unique(b, a - whole * b, d, c - whole * d) }
 }
@@ -226,9 +228,7 @@ pub proof fn sums_keep_order(a: Rational, b: Rational, c: Rational, d: Rational)
   require a.at_most(b), c.at_most(d)
   claim a.plus(c).at_most(b.plus(d))
 
-  adding_keeps_order(a, c, d)
   adding_keeps_order(d, a, b)
-  commutes(b, d)
 
   // Raise one term at a time.
   order_is_transitive(a.plus(c), a.plus(d), b.plus(d))
@@ -238,10 +238,7 @@ pub proof fn sum_is_positive(x: Rational, y: Rational) {
   require zero().less_than(x), zero().less_than(y)
   claim zero().less_than(x.plus(y))
 
-  identities(x)
   adding_keeps_order(x, zero(), y)
-  order_is_total(zero(), y)
-  order_is_transitive(x, x.plus(y), zero())
 }
 
 // The laws of subtraction.
@@ -250,10 +247,8 @@ pub proof fn negation_cancels(x: Rational) {
   claim x.minus(x) == zero() and x.negated().plus(x) == zero()
 
   is_a_ratio(x)
-  negation_of_ratio(x.top, x.bottom)
   sum_of_ratios(x.top, x.bottom, -x.top, x.bottom)
   equal_ratios(0, x.bottom * x.bottom, 0, 1)
-  commutes(x, x.negated())
 }
 
 pub proof fn subtraction_undoes_addition(x: Rational, y: Rational) {
@@ -262,7 +257,6 @@ pub proof fn subtraction_undoes_addition(x: Rational, y: Rational) {
   negation_cancels(y)
   identities(x)
   sum_associates(x, y.negated(), y)
-  sum_associates(x, y, y.negated())
 }
 
 pub proof fn differences_chain(x: Rational, y: Rational, z: Rational) {
@@ -270,7 +264,6 @@ pub proof fn differences_chain(x: Rational, y: Rational, z: Rational) {
   claim x.minus(z).minus(y.minus(z)) == x.minus(y)
 
   sum_associates(x.minus(y), y, z.negated())
-  subtraction_undoes_addition(x, y)
   subtraction_undoes_addition(x.minus(y), y.minus(z))
 }
 
@@ -279,7 +272,6 @@ pub proof fn difference_reverses(x: Rational, y: Rational) {
 
   differences_chain(x, y, x)
   negation_cancels(x)
-  commutes(x.minus(y), y.minus(x))
   subtraction_undoes_addition(y.minus(x), x.minus(y))
   identities(x.minus(y).negated())
 }
@@ -290,16 +282,12 @@ pub proof fn common_term_cancels(x: Rational, y: Rational, common: Rational) {
 
   differences_chain(x.plus(common), y.plus(common), common)
   subtraction_undoes_addition(x, common)
-  subtraction_undoes_addition(y, common)
-  commutes(x, common)
-  commutes(y, common)
 }
 
 pub proof fn distributes_over_difference(x: Rational, y: Rational, z: Rational) {
   claim x.times(y.minus(z)) == x.times(y).minus(x.times(z))
 
   distributes(x, y.minus(z), z)
-  subtraction_undoes_addition(y, z)
   subtraction_undoes_addition(x.times(y.minus(z)), x.times(z))
 }
 
@@ -320,7 +308,6 @@ pub proof fn term_moves(x: Rational, y: Rational, z: Rational) {
   subtraction_undoes_addition(x, y)
   commutes(y, x.minus(y))
   commutes(y, z)
-  adding_keeps_order(y, x.minus(y), z)
   adding_keeps_order(y, z, x.minus(y))
 }
 
@@ -329,7 +316,6 @@ pub proof fn sign_of_difference(x: Rational, y: Rational) {
   claim zero().at_most(x.minus(y)) == y.at_most(x)
 
   term_moves(x, y, zero())
-  identities(y)
 }
 
 pub proof fn order_of_differences(x: Rational, y: Rational, common: Rational) {
@@ -339,6 +325,5 @@ pub proof fn order_of_differences(x: Rational, y: Rational, common: Rational) {
   term_moves(x, common, y.minus(common))
   subtraction_undoes_addition(y, common)
   term_moves(common, x, common.minus(y))
-  subtraction_undoes_addition(common, y)
   adding_keeps_order(common.minus(y), y, x)
 }

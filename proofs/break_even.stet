@@ -76,8 +76,6 @@ proof fn point_is_where_the_margin_ends(margin: Margin, payoff: Rational) {
     rational.term_moves(amount, payoff, distance)
     rational.term_moves(payoff, amount, distance)
     rational.term_moves(payoff, distance, amount)
-    rational.commutes(distance, payoff)
-    rational.commutes(distance, amount)
   }
 }
 
@@ -206,9 +204,7 @@ proof fn limb_is_as_predicted(
     prove is_past(found, amount) == leeway.is_upset_by(
       limb.then.shift_to(changed.then),
       limb.then.is_replanned(changed.then, rest),
-    ) by {
-      unfold limb.then.predicts(leeway, rest, found)
-    }
+    )
   }
 }
 
@@ -428,8 +424,6 @@ proof fn replanning_changes_the_plan(
         }
       }
     }
-
-    prove (new_responses != responses) == (new_responses[at] != responses[at])
   }
 }
 
@@ -447,7 +441,5 @@ proof fn only_one_plan_is_followed(tree: Tree, plan: Plan, other: Plan) {
         only_one_plan_is_followed(events[i].then, responses[i].plan, others[i].plan)
       }
     }
-
-    prove others == responses
   }
 }

@@ -71,7 +71,6 @@ proof fn limb_stands_in(
     }
   } by {
     prediction_rises(tree, leeway, inner, at, [limb.label], found)
-    prediction_reaches_the_root(tree, root, here, leeway, AnyPath { labels: [limb.label] }, found)
   }
 
   prove every rest: AnyPath {
@@ -82,23 +81,8 @@ proof fn limb_stands_in(
     }
   } by {
     path = [limb.label] + rest.labels
-    prove not rest.labels.is_empty() and path[1..] == rest.labels
     prediction_rises(tree, leeway, inner, at, path, found)
-    prediction_reaches_the_root(tree, root, here, leeway, AnyPath { labels: path }, found)
-    prove here + [limb.label] + rest.labels == here + path
   }
-}
-
-proof fn prediction_reaches_the_root(
-  tree: Tree,
-  root: Tree,
-  here: [Text],
-  leeway: Leeway,
-  rest: AnyPath,
-  found: BreakEven?,
-) {
-  require tree.stands_in(root, here, leeway), tree.predicts(leeway, rest.labels, found)
-  claim root.predicts(:unopposed, here + rest.labels, found)
 }
 
 // A branch adds its own point to the list, and then those below it.
@@ -133,20 +117,6 @@ proof fn one_more_limb_is_covered(
   }
 }
 
-proof fn covers_every_payoff(tree: Tree, listed: [BreakEven]) {
-  require tree.covers(tree, [], listed, tree.limbs().size)
-  claim every path: [Text] {
-    if tree.payoff_at(path) is not none { tree.is_covered(path, listed) }
-  }
-
-  prove every path: [Text] {
-    if tree.payoff_at(path) is not none { tree.is_covered(path, listed) }
-  } by {
-    payoff_is_in_a_limb(tree, path)
-    prove tree.is_below(path, tree.limbs().size)
-  }
-}
-
 proof fn list_predicts_replanning(
   tree: Tree,
   changed: Tree,
@@ -165,8 +135,6 @@ proof fn list_predicts_replanning(
   } by {
     root_prediction_holds(tree, changed, path, amount, point)
   }
-
-  if not lists_path(listed, path) { root_prediction_holds(tree, changed, path, amount, none) }
 }
 
 proof fn root_prediction_holds(

@@ -109,35 +109,21 @@ proof fn nearer_margin_is_used_up_first(near: Margin, far: Margin) {
   prove every move: Rational {
     if far.is_used_up_by(move) { near.is_used_up_by(move) }
   } by {
-    rational.order_is_total(a, b)
     rational.order_is_total(move, b)
     rational.order_is_transitive(a, b, move)
-    rational.order_is_transitive(move, a, b)
-    rational.order_is_transitive(b, move, a)
   }
 }
 
 proof fn only_a_move_uses_a_margin(margin: Margin, move: Rational) {
   claim if margin.is_used_up_by(move) { zero().less_than(move) }
-
-  distance = margin.distance.value()
-  rational.order_is_total(zero(), distance)
-  rational.order_is_transitive(distance, move, zero())
-  rational.order_is_transitive(move, zero(), distance)
 }
 
-proof fn no_move_upsets_nothing(leeway: Leeway) {
-  claim not leeway.is_upset_by(zero(), false)
-
-  rational.negation_cancels(zero())
-  rational.identities(zero().negated())
-}
+proof fn no_move_upsets_nothing(leeway: Leeway) { claim not leeway.is_upset_by(zero(), false) }
 
 proof fn no_chance_upsets_nothing(leeway: Leeway) {
   claim leeway.leads_into_event(:unreachable, zero())
 
-  no_move_upsets_nothing(leeway)
-  prove every shift: Rational { zero().times(shift) == zero() } by { rational.identities(shift) }
+  prove every shift: Rational { zero().times(shift) == zero() }
 }
 
 proof fn gap_adds_to_margin(margin: Margin, gap: Rational, wins_tie: Bool) {
@@ -157,11 +143,9 @@ proof fn gap_adds_to_margin(margin: Margin, gap: Rational, wins_tie: Bool) {
   } by {
     rational.term_moves(shift, gap, margin.distance.value())
     rational.sign_of_difference(shift, gap)
-    rational.order_is_total(shift, gap)
     only_a_move_uses_a_margin(margin, shift.minus(gap))
   }
 
-  rational.term_moves(zero(), gap, margin.distance.value())
   rational.sign_of_difference(zero(), gap)
   only_a_move_uses_a_margin(margin, zero().minus(gap))
 }
@@ -178,9 +162,7 @@ proof fn margin_scales(margin: Margin, probability: Rational, scale: Rational) {
   }
 
   distance = margin.distance.value()
-  rational.order_is_total(zero(), probability)
   prove probability.times(scaled) == distance by {
-    rational.commutes(probability, scaled)
     rational.product_associates(distance, scale, probability)
     rational.identities(distance)
   }
@@ -190,11 +172,8 @@ proof fn margin_scales(margin: Margin, probability: Rational, scale: Rational) {
       and probability.times(shift.negated()) == probability.times(shift).negated()
   } by {
     rational.weighting_keeps_order(probability, shift, scaled)
-    rational.weighting_keeps_order(probability, scaled, shift)
     rational.product_of_negation(probability, shift)
   }
 
   rational.identities(probability)
-  prove zero().passes(scaled, margin.changes_at_tie)
-    == margin.is_used_up_by(probability.times(zero()))
 }

@@ -183,7 +183,6 @@ proof fn chances_of_paying_split(outcomes: [Outcome], at: Int, amount: Rational)
   claim chance_of_paying(outcomes, amount)
     == chance_of_paying(outcomes[..at], amount).plus(chance_of_paying(outcomes[at..], amount))
 
-  rational.identities(chance_of_paying(outcomes, amount))
   if at == outcomes.size { return }
   last = outcomes.size - 1
   chances_of_paying_split(outcomes[..last], at, amount)

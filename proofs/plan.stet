@@ -181,8 +181,6 @@ proof fn followed_plan_advises_the_best(tree: Tree, plan: Plan, path: [Text]) {
   }
 
   if tree.node is :chance(events) and plan is :wait(responses) {
-    prove responses.find_where(each => each.event == label)
-      == events.find_where(each => each.label == label)
     if events.find_where(each => each.label == label) is some(at) and events[at].is_possible() {
       followed_plan_advises_the_best(events[at].then, responses[at].plan, path[1..])
     }
