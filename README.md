@@ -62,19 +62,41 @@ These hold for every tree, in any call that returns.
 - The best plan fits the tree, its expected payoff is the one reported, and no other plan's is higher.
 - Ties go to the earlier option. At each choice that the plan can reach, every plan that takes an
   earlier option is strictly worse.
-- The probabilities of the outcomes add up to exactly one, and so do those of the spread. Each
-  outcome can happen, and their weighted mean is the expected payoff.
+- On the best plan, `choice_after` names the first of the best options at each choice that the plan
+  can reach, and gives none for any other path.
+- The outcomes are exactly the ways that the best plan can end, in the tree's order. Each has the
+  labels along its way, the sum of their payoffs and the product of their probabilities. Each can
+  happen, and their weighted mean is the expected payoff.
+- The spread lists each total that the plan can pay once, from lowest to highest, with the combined
+  probability of the outcomes that pay it.
+- The probabilities of the outcomes add up to exactly one, and so do those of the spread.
+- `with_payoff` changes the one payoff, and leaves every other payoff, label and probability, and
+  their order, as they were. All that's said here holds for the new tree too.
+- Whatever amount you give `with_payoff`, a different plan wins exactly when the amount is past that
+  payoff's break-even point, as `is_passed_by` tells it. That includes a tie at the point itself. If
+  there's no point, no amount changes the plan. A point is its `distance` from the payoff, in its
+  `direction`.
+- Every point in `break_evens` is right in that way, and no payoff that has one is left out.
+- `break_even` and `with_payoff` refuse a path exactly when it names no branch.
 - A chance node is accepted exactly when its probabilities total one, none is negative and its labels
   differ. It then holds the events just as they were given. A choice is accepted exactly when it has
   an option and its labels differ.
 - Making fractions from integers, and adding, subtracting, multiplying, dividing and comparing them,
   is exact. That a common divisor really divides is checked on every call.
 
+The proofs are about the numbers that fractions stand for, and rely on the claims of Stet's `big` and
+`std`. They don't say that a call has enough memory or stack to return.
+
 ## What's only tested
 
-Break-even points, `with_payoff`, each outcome's own path, payoff and probability, and the spread's
-order and grouping are compared on random trees with a model that tries every plan
-(tests/model.tests). It tries each payoff at its break-even point, just either side of it, and far away.
+- That fractions stay in lowest terms. `==` relies on that, on fractions and on the records that hold
+  them, but `compare` doesn't.
+- That `break_evens` is in the tree's order, and lists no payoff twice.
+- Which reason a refusal gives, and which label, total or path it names.
+- All parsing and printing, `to_fixed` and `to_float`.
+- That a tree of a million branches, and one of 100,000 levels, can be analyzed (test/size.stet). Time
+  and memory were measured by hand.
 
-Other tests cover `choice_after`, which reason a refusal gives, that fractions stay in lowest terms
-(which `==` relies on), and all parsing and printing.
+Plans, outcomes, spreads and break-even points are also compared on random trees with a model that
+tries every plan (tests/model.tests). Those trees have up to nine branches at a node, mixed fractions,
+frequent ties, and labels that are easy to confuse.
