@@ -100,33 +100,80 @@ pub fn Tree.spread(self) -> List<Share> {
   claim if @outcomes() returns outcomes { has_the_same_chances(result, outcomes) }
   claim total_share(result) == one()
 
-  spread_of(@outcomes())
+  proof rational.identities(one())
+  var shares = List<Share>()
+  @add_shares(Fraction.whole(0), Fraction.whole(1), edit shares)
+  proof if @outcomes() returns outcomes {
+    followed_plan_has_the_best_endings(self, @best_plan(), Ending.start())
+    best_endings_have_the_best_prizes(self, Ending.start())
+    prove every amount: Rational {
+      share_paying(shares, amount) == chance_of_paying(outcomes, amount)
+    } by {
+      same_prizes_have_the_same_chance(shares, outcomes, amount)
+    }
+  }
+
+  spread_of(shares)
+}
+
+// Adds a share for each outcome. It leaves out their paths, which together can be far larger than
+// the tree.
+fn Tree.add_shares(self, payoff: Fraction, probability: Fraction, edit found: List<Share>) {
+  spec weight = probability.value()
+  spec here = Prize { payoff: payoff.value(), probability: weight }
+
+  proved require zero().less_than(weight), all_can_be_paid(found)
+  claim as_prizes(found) == as_prizes(old found) + @best_prizes(here)
+  claim all_can_be_paid(found)
+  claim total_share(found) == total_share(old found).plus(weight)
+
+  spec before = found
+  proof {
+    rational.identities(weight)
+    rational.identities(total_share(before))
+  }
+
+  match @node {
+    :end => found.push(Share { payoff, probability: copy probability })
+    :choice(choice) => {
+      option = choice.options[choice.best]
+      option.then.add_shares(payoff.add(option.payoff), probability, edit found)
+    }
+    :chance(events) => for at, event in events {
+      invariant as_prizes(found) == as_prizes(before) + best_prizes_of_events(events, at, here)
+      invariant total_share(found)
+        == total_share(before).plus(weight.times(total_probability(events[..at])))
+
+      proof one_more_event(events, at, weight, here.payoff, total_share(before), zero())
+      if event.probability.is_zero() { continue }
+      event.then.add_shares(
+        payoff.add(event.payoff),
+        probability.mul(event.probability),
+        edit found,
+      )
+    }
+  }
 }
 
 // A merge sort that combines equal payoffs as they meet.
-fn spread_of(outcomes: [Outcome]) -> List<Share> {
-  decreases outcomes.size
-  proved require all_can_happen(outcomes)
+fn spread_of(shares: [Share]) -> List<Share> {
+  decreases shares.size
+  proved require all_can_be_paid(shares)
   claim is_rising(result) and all_can_be_paid(result)
-  claim has_the_same_chances(result, outcomes)
-  claim total_share(result) == total_chance(outcomes)
+  claim every amount: Rational { share_paying(result, amount) == share_paying(shares, amount) }
+  claim total_share(result) == total_share(shares)
 
-  match outcomes {
-    [] => []
-    [only] => [Share { payoff: only.payoff, probability: only.probability }]
-    else => {
-      half = outcomes.size / 2
-      proof chances_split(outcomes, half)
-      prove every amount: Rational {
-        chance_of_paying(outcomes, amount) == chance_of_paying(outcomes[..half], amount)
-          .plus(chance_of_paying(outcomes[half..], amount))
-      } by {
-        chances_of_paying_split(outcomes, half, amount)
-      }
-
-      merge(spread_of(outcomes[..half]), spread_of(outcomes[half..]))
-    }
+  if shares.size <= 1 { return shares }
+  half = shares.size / 2
+  proof total_share_splits(shares, half)
+  prove every amount: Rational {
+    share_paying(shares, amount)
+      == share_paying(shares[..half], amount).plus(share_paying(shares[half..], amount))
+  } by {
+    share_paying_splits(shares, half, amount)
   }
+
+  merge(spread_of(shares[..half]), spread_of(shares[half..]))
 }
 
 fn merge(left: [Share], right: [Share]) -> List<Share> {

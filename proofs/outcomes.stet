@@ -130,18 +130,98 @@ proof fn one_more_event(
   rational.product_associates(weight, p, worth)
 }
 
-proof fn chances_split(outcomes: [Outcome], at: Int) {
-  require 0 <= at <= outcomes.size
-  decreases outcomes.size
-  claim total_chance(outcomes) == total_chance(outcomes[..at]).plus(total_chance(outcomes[at..]))
+// An ending without its path.
+spec data Prize { payoff: Rational, probability: Rational }
 
-  if at == outcomes.size { return }
-  last = outcomes.size - 1
-  chances_split(outcomes[..last], at)
+spec fn Ending.prize(self) -> Prize { Prize { payoff: @payoff, probability: @probability } }
+spec fn prizes_of(endings: [Ending]) -> [Prize] { endings.map(each => each.prize()) }
+
+spec fn as_prizes(shares: [Share]) -> [Prize] {
+  shares.map(each => Prize { payoff: each.payoff.value(), probability: each.probability.value() })
+}
+
+// The prizes that `add_shares` finds.
+spec fn Tree.best_prizes(self, here: Prize) -> [Prize] {
+  match @node {
+    :end => [here]
+    :choice(choice) => {
+      option = choice.options[choice.best]
+      option.then.best_prizes(Prize { ..here, payoff: here.payoff.plus(option.payoff.value()) })
+    }
+    :chance(events) => best_prizes_of_events(events, events.size, here)
+  }
+}
+
+spec fn best_prizes_of_events(events: [Event], count: Int, here: Prize) -> [Prize] {
+  if not 0 < count <= events.size { return [] }
+  event = events[count - 1]
+  earlier = best_prizes_of_events(events, count - 1, here)
+  if not event.is_possible() { return earlier }
+  earlier + event.then.best_prizes(Prize {
+    payoff: here.payoff.plus(event.payoff.value()),
+    probability: here.probability.times(event.probability.value()),
+  })
+}
+
+proof fn best_endings_have_the_best_prizes(tree: Tree, here: Ending) {
+  claim tree.has_the_best_prizes(here)
+
+  if tree.node is :choice(choice) {
+    option = choice.options[choice.best]
+    best_endings_have_the_best_prizes(option.then, here.after_option(option))
+  }
+
+  if tree.node is :chance(events) {
+    prove every i in 0..events.size {
+      events[i].then.has_the_best_prizes(here.after_event(events[i]))
+    } by {
+      best_endings_have_the_best_prizes(events[i].then, here.after_event(events[i]))
+    }
+
+    events_have_the_best_prizes(events, events.size, here)
+  }
+}
+
+spec fn Tree.has_the_best_prizes(self, here: Ending) -> Bool {
+  prizes_of(@best_endings(here)) == @best_prizes(here.prize())
+}
+
+proof fn events_have_the_best_prizes(events: [Event], count: Int, here: Ending) {
+  require 0 <= count <= events.size
+  require every i in 0..events.size {
+    events[i].then.has_the_best_prizes(here.after_event(events[i]))
+  }
+
+  decreases count
+  claim prizes_of(best_endings_of_events(events, count, here))
+    == best_prizes_of_events(events, count, here.prize())
+
+  if count > 0 { events_have_the_best_prizes(events, count - 1, here) }
+}
+
+proof fn same_prizes_have_the_same_chance(shares: [Share], outcomes: [Outcome], amount: Rational) {
+  require as_prizes(shares) == prizes_of(as_endings(outcomes))
+  decreases shares.size
+  claim share_paying(shares, amount) == chance_of_paying(outcomes, amount)
+
+  if shares.is_empty() { return }
+  last = shares.size - 1
+  prove as_prizes(shares)[last] == prizes_of(as_endings(outcomes))[last]
+  same_prizes_have_the_same_chance(shares[..last], outcomes[..last], amount)
+}
+
+proof fn total_share_splits(shares: [Share], at: Int) {
+  require 0 <= at <= shares.size
+  decreases shares.size
+  claim total_share(shares) == total_share(shares[..at]).plus(total_share(shares[at..]))
+
+  if at == shares.size { return }
+  last = shares.size - 1
+  total_share_splits(shares[..last], at)
   rational.sum_associates(
-    total_chance(outcomes[..at]),
-    total_chance(outcomes[at..last]),
-    outcomes[last].probability.value(),
+    total_share(shares[..at]),
+    total_share(shares[at..last]),
+    shares[last].probability.value(),
   )
 }
 
@@ -177,19 +257,19 @@ proof fn one_more_share(left: [Share], i: Int, right: [Share], j: Int) {
   }
 }
 
-proof fn chances_of_paying_split(outcomes: [Outcome], at: Int, amount: Rational) {
-  require 0 <= at <= outcomes.size
-  decreases outcomes.size
-  claim chance_of_paying(outcomes, amount)
-    == chance_of_paying(outcomes[..at], amount).plus(chance_of_paying(outcomes[at..], amount))
+proof fn share_paying_splits(shares: [Share], at: Int, amount: Rational) {
+  require 0 <= at <= shares.size
+  decreases shares.size
+  claim share_paying(shares, amount)
+    == share_paying(shares[..at], amount).plus(share_paying(shares[at..], amount))
 
-  if at == outcomes.size { return }
-  last = outcomes.size - 1
-  chances_of_paying_split(outcomes[..last], at, amount)
+  if at == shares.size { return }
+  last = shares.size - 1
+  share_paying_splits(shares[..last], at, amount)
   rational.sum_associates(
-    chance_of_paying(outcomes[..at], amount),
-    chance_of_paying(outcomes[at..last], amount),
-    outcomes[last].probability.value(),
+    share_paying(shares[..at], amount),
+    share_paying(shares[at..last], amount),
+    shares[last].probability.value(),
   )
 }
 

@@ -1,5 +1,6 @@
 // Runs the sizes that README.md gives through a built program, whose stack isn't a test's.
 import decisions { Event, Fraction, Option, Tree }
+import tasks
 
 fn check(holds: Bool, what: Str) {
   if not holds { panic("wrong {what}") }
@@ -27,6 +28,26 @@ fn deep(depth: Size) {
 
   changed = tree.with_payoff(path, Fraction.whole(0)).best_plan()
   check(changed != plan and changed.choice_after(path[1..]) == "stop", "changed plan")
+}
+
+// Each level has an outcome of its own, and they're all equally likely.
+fn search(depth: Size) {
+  var tree = Tree.end()
+  for left in 1..=depth {
+    tree = Tree.chance([
+      Event { label: "found", probability: Fraction(1, left) },
+      Event {
+        label: "not yet",
+        probability: Fraction(left - 1, left),
+        payoff: Fraction.whole(-1),
+        then: tree,
+      },
+    ])
+  }
+
+  // Without a limit, a spread that kept its paths would fill the machine's memory.
+  spread = tasks.isolated(limits: tasks.Limits { memory: 512 << 20 }, () => tree.spread())
+  check(spread.map(share => share.probability) == List.filled(depth, Fraction(1, depth)), "spread")
 }
 
 // Option n pays n, and then one of `width` equally likely events pays from 0 to width - 1.
@@ -59,5 +80,6 @@ fn wide(width: Size) {
 
 fn main() {
   deep(100_000)
+  search(100_000)
   wide(1000)
 }
