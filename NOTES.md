@@ -6,6 +6,18 @@
   outcome, and the payoffs on and after it have no break-even point.
 - **Is a "result" a way through the tree, or a total payoff?** The package gives both: `outcomes`
   has each way that the plan can end, and `spread` adds up those that pay the same.
+- **How deep must a tree be able to go?** The spec gives no size, so nothing is refused, and README.md
+  says what depth costs. A tree of 150,000 levels can end in a panic, and `outcomes` and `break_evens`
+  take gigabytes at 10,000. To go further, the walks would have to be loops, and results would have to
+  share their paths, which changes `Outcome` and `BreakEven`.
+- **Must long runs of chance events be quick?** Probabilities are kept exact and in lowest terms, so
+  `spread` can take 15 seconds after 7,300 events in a row. Rounding would be far quicker, but would
+  break rules 3 and 6.
+- **Should a subtree that's used twice be shared?** It's copied, so a decision that repeats for 25
+  rounds may not fit in memory. Sharing would let it fold, but it would have as many outcomes as before.
+- **Should printed labels be quoted?** They're printed as they're written. So one with a line break can
+  look like two steps of a plan, and one with " > " like two steps of a path. The `Plan` and `path`
+  values are never ambiguous.
 
 ## Rules that must always hold
 1. No other plan has a higher expected payoff than the one I'm given, and the figure that I'm told

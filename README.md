@@ -51,9 +51,19 @@ payoff, and a branch with no `then` ends there. A *path* is the labels from the 
 | `tree.with_payoff(path, amount)` | The tree with one payoff changed, to see which plan wins then. |
 | `Fraction(3, 5)`, `Fraction.whole(7)`, `Fraction.parse("12.5%")` | A number. `parse` also reads `-0.75` and `3/4`. Fractions have `add`, `sub`, `mul`, `div`, `compare`, `to_fixed(places)` and `to_float()`. |
 
-A tree of a million branches takes a few seconds and about 1.5 GB to build and analyze. Each outcome
-and break-even point carries its whole path, so those lists grow with the tree's depth as well. The
-walks are recursive: 100,000 levels fit on a program's stack, and a million end in a panic.
+## Large trees
+
+A shallow tree of a million branches takes a few seconds and about 1.5 GB to build and analyze. Depth
+costs more:
+
+- Each outcome and break-even point carries its whole path. With an outcome at each of 10,000 levels,
+  `outcomes` takes 2 GB, and twice the depth takes four times as much. `break_evens` grows in the same
+  way, and so does a printed plan's indentation. `spread` needs only 24 MB for that tree.
+- Exact probabilities get longer as they're multiplied. After 3,650 chances of 99.9% in a row, `spread`
+  takes about 2 seconds to add up the outcomes that pay the same, and after 7,300 about 15.
+- The walks are recursive. 100,000 levels fit on a program's stack, and 150,000 can end in a panic.
+- A subtree that you use twice is copied, and counts twice. So 23 rounds, each with two events that both
+  lead to the next round, are 17 million branches and take 6 GB.
 
 ## What's proved
 
@@ -94,8 +104,10 @@ The proofs are about the numbers that fractions stand for, and rely on the claim
 - That `break_evens` is in the tree's order, and lists no payoff twice.
 - Which reason a refusal gives, and which label, total or path it names.
 - All parsing and printing, `to_fixed` and `to_float`.
-- That a tree of a million branches, and one of 100,000 levels, can be analyzed (test/size.stet). Time
-  and memory were measured by hand.
+- That a tree of a million branches can be analyzed, and so can one of 100,000 levels with a single
+  outcome. With an outcome at every level, only `spread` is run at that depth (test/size.stet).
+- That the memory for `best_plan`, `spread`, `break_even` and `with_payoff` grows in proportion to the
+  tree, while its fractions stay short (tests/memory.tests). The figures above were measured by hand.
 
 Plans, outcomes, spreads and break-even points are also compared on random trees with a model that
 tries every plan (tests/model.tests). Those trees have up to nine branches at a node, mixed fractions,
