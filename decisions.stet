@@ -3,6 +3,7 @@
 
 pub module
 
+part amount
 part plan
 part outcomes
 part what_if
@@ -15,6 +16,7 @@ part proofs/break_even
 part proofs/break_evens
 
 import ./fraction
+import ./name_map { NameMap }
 import ./rational { one, zero }
 
 pub type Rational = rational.Rational  // Only claims use this.
@@ -42,12 +44,14 @@ pub type Tree { node: Node, pub readonly expected_payoff: Fraction }
 type Node = end | choice(Choice) | chance(List<Event>)
 type Choice { options: List<Option>, best: Size } where best < options.size
 
-// Why a node was refused. A Text is the label of the branch that's at fault.
+// Why a node was refused. A Text is the label of the branch, or the name of the figure, that's at
+// fault.
 pub type Refusal =
   | no_options
   | repeated_label(Text)
   | negative_probability(Text)
   | total_is_not_one(Fraction)
+  | two_values(Text)
 
 pub Refusal is Shown {
   fn text(self) -> Text {
@@ -56,6 +60,7 @@ pub Refusal is Shown {
       :repeated_label(label) => "two branches of one node are labeled \"{label}\""
       :negative_probability(label) => "the probability of \"{label}\" is negative"
       :total_is_not_one(total) => "a chance node's probabilities total {total}, and not 1"
+      :two_values(name) => "the figure \"{name}\" has two different values"
     }
   }
 }

@@ -1,8 +1,10 @@
 // Short ways to write trees, and the trees that several tests use.
 
-import decisions { Event, Fraction, Option, Tree }
+import decisions { Amount, Event, Fraction, Option, Tree }
 
 pub fn number(text: Str) -> Fraction { Fraction.parse(text) }
+
+pub fn figure(name: Str, value: Str) -> Amount { Amount.figure(name, number(value)) }
 
 pub fn option(label: Str, payoff: Str, take then: Tree = Tree.end()) -> Option {
   Option { label, payoff: number(payoff), then }
