@@ -7,6 +7,7 @@ part amount
 part plan
 part outcomes
 part what_if
+part figures
 part break_even
 part proofs/plan
 part proofs/outcomes
@@ -26,7 +27,19 @@ pub type ZeroDenominator = fraction.ZeroDenominator
 pub type NotAFraction = fraction.NotAFraction
 
 // One way to go at a choice. The payoff is received on the way, so a cost is a negative one.
-pub data Option { label: Text, payoff: Fraction = Fraction.whole(0), then: Tree = Tree.end() }
+//
+// A branch's numbers are always its whole present amounts, and its terms say how they move with the
+// figures. So leave the terms to `Option.new` and `Event.new`, which work both out from an Amount.
+pub data Option {
+  label: Text,
+  payoff: Fraction = Fraction.whole(0),
+  then: Tree = Tree.end(),
+  payoff_terms: Terms = Terms.empty(),
+}
+
+pub fn Option.new(take label: Text, take payoff: Amount, take then: Tree = Tree.end()) -> Option {
+  Option { label, payoff: payoff.present, then, payoff_terms: payoff.terms }
+}
 
 // One thing that may happen at a chance node. The payoff is received if it does.
 pub data Event {
@@ -34,11 +47,30 @@ pub data Event {
   probability: Fraction,
   payoff: Fraction = Fraction.whole(0),
   then: Tree = Tree.end(),
+  probability_terms: Terms = Terms.empty(),
+  payoff_terms: Terms = Terms.empty(),
+}
+
+pub fn Event.new(
+  take label: Text,
+  take probability: Amount,
+  take payoff: Amount = Amount.whole(0),
+  take then: Tree = Tree.end(),
+) -> Event {
+  Event {
+    label,
+    probability: probability.present,
+    payoff: payoff.present,
+    then,
+    probability_terms: probability.terms,
+    payoff_terms: payoff.terms,
+  }
 }
 
 // A tree is built from its leaves back to its root, and each node is checked and folded as it's
-// made. So every Tree is valid, and already knows what its best plan is expected to pay.
-pub type Tree { node: Node, pub readonly expected_payoff: Fraction }
+// made. So every Tree is valid, and already knows what its best plan is expected to pay, and the
+// value of each figure that's anywhere in it.
+pub type Tree { node: Node, pub readonly expected_payoff: Fraction, figure_values: NameMap }
   claim @node.folds_to(@expected_payoff.value())
 
 type Node = end | choice(Choice) | chance(List<Event>)
@@ -52,6 +84,7 @@ pub type Refusal =
   | negative_probability(Text)
   | total_is_not_one(Fraction)
   | two_values(Text)
+  | unbalanced_figure(Text)
 
 pub Refusal is Shown {
   fn text(self) -> Text {
@@ -61,6 +94,8 @@ pub Refusal is Shown {
       :negative_probability(label) => "the probability of \"{label}\" is negative"
       :total_is_not_one(total) => "a chance node's probabilities total {total}, and not 1"
       :two_values(name) => "the figure \"{name}\" has two different values"
+      :unbalanced_figure(name) =>
+        "a chance node's probabilities wouldn't total 1 if the figure \"{name}\" moved"
     }
   }
 }
@@ -69,7 +104,7 @@ pub Refusal is Shown {
 pub fn Tree.end() -> Tree {
   claim result.node is :end
 
-  Tree { node: :end, expected_payoff: Fraction.whole(0) }
+  Tree { node: :end, expected_payoff: Fraction.whole(0), figure_values: NameMap.empty() }
 }
 
 // A node where you pick one of the options. If several are equally good, the first of them wins.
@@ -81,6 +116,7 @@ pub fn Tree.choice(take options: List<Option>) -> Tree fails Refusal {
 
   if options.is_empty() { fail :no_options }
   refuse_repeats(options.map(option => option.label))
+  figure_values = figures_of_options(options)
 
   var best: Size = 0, highest = options[0].expected_payoff()
   for at in 1..options.size {
@@ -106,10 +142,11 @@ pub fn Tree.choice(take options: List<Option>) -> Tree fails Refusal {
     }
   }
 
-  Tree { node: :choice(Choice { options, best }), expected_payoff: highest }
+  Tree { node: :choice(Choice { options, best }), expected_payoff: highest, figure_values }
 }
 
-// A node where exactly one of the events happens. Their probabilities have to total exactly one.
+// A node where exactly one of the events happens. Their probabilities have to total exactly one,
+// whatever values their figures take.
 pub fn Tree.chance(take events: List<Event>) -> Tree fails Refusal {
   spec given = old events
 
@@ -120,6 +157,7 @@ pub fn Tree.chance(take events: List<Event>) -> Tree fails Refusal {
   claim if succeeds { result.node is :chance(kept) and identical(kept, given) }
 
   refuse_repeats(events.map(event => event.label))
+  figure_values = figures_of_events(events)
 
   var total = Fraction.whole(0), expected_payoff = Fraction.whole(0)
   for at, event in events {
@@ -132,7 +170,8 @@ pub fn Tree.chance(take events: List<Event>) -> Tree fails Refusal {
   }
 
   if total.compare(Fraction.whole(1)) != 0 { fail :total_is_not_one(total) }
-  Tree { node: :chance(events), expected_payoff }
+  refuse_unbalanced(events)
+  Tree { node: :chance(events), expected_payoff, figure_values }
 }
 
 // What you can expect if you take this option, and follow the best plan from there.

@@ -9,7 +9,7 @@ pub NoSuchBranch is Shown {
   fn text(self) -> Text { "the tree has no branch at {@path}" }
 }
 
-// Returns the tree with one branch's payoff replaced.
+// Returns the tree with one branch's payoff replaced by a fixed amount, which follows no figure.
 pub fn Tree.with_payoff(take self, path: [Text], take payoff: Fraction) -> Tree fails NoSuchBranch {
   claim succeeds == ((old self).payoff_at(path) is not none)
   claim if succeeds { (old self).becomes(result, path, (old payoff).value()) }
@@ -33,6 +33,7 @@ fn Tree.refolded(take self, path: [Text], take payoff: Fraction) -> Tree? fails 
       edit option = try options.first_where(each => each.label == label)
       if path.size == 1 {
         option.payoff = payoff
+        option.payoff_terms = Terms.empty()
       } else {
         option.then = try replace(edit option.then, Tree.end()).refolded(path[1..], payoff)
       }
@@ -45,6 +46,7 @@ fn Tree.refolded(take self, path: [Text], take payoff: Fraction) -> Tree? fails 
       edit event = try events.first_where(each => each.label == label)
       if path.size == 1 {
         event.payoff = payoff
+        event.payoff_terms = Terms.empty()
       } else {
         event.then = try replace(edit event.then, Tree.end()).refolded(path[1..], payoff)
       }
