@@ -1,4 +1,6 @@
-import decisions { Amount, Event, Figure, Option, Refusal, Tree }
+import decisions { Amount, Event, Figure, NoSuchFigure, Option, Refusal, Tree }
+import random
+import ./formulas
 import ./samples { event, figure, gamble, number, option, priced_pump, pump, risky_repair }
 
 fn names(tree: Tree) -> List<Text> { tree.figures().map(each => each.name) }
@@ -86,6 +88,87 @@ test "a figure leaves the tree when its last payoff is replaced" {
   expect names(twice) == ["p"]
   expect Tree.choice([Option("buy", figure("price", "950"), twice)]) succeeds
 }
+
+test "a figure that's set moves everywhere, and is still a figure" {
+  dearer = priced_pump().with_figure("price", number("1300"))
+  expect dearer.best_plan().choice_after([]) == "repair"
+  expect dearer.expected_payoff == number("-960")
+  expect dearer.figures() == [Figure { name: "price", value: number("1300") }]
+  expect dearer.with_figure("price", number("900")).break_evens() == pump().break_evens()
+}
+
+test "a tree that's been set joins others at its new value" {
+  dearer = priced_pump().with_figure("price", number("1300"))
+  expect Tree.choice([Option("buy", figure("price", "1300"), dearer)]) succeeds
+  expect Tree.choice([Option("buy", figure("price", "900"), dearer)]) fails :two_values("price")
+}
+
+test "a figure that the tree doesn't have can't be set" {
+  name = each("cost", "Price", "")
+  expect priced_pump().with_figure(name, number("1")) fails NoSuchFigure(missing)
+    and missing.name == name
+}
+
+test "a probability can be set as far as 0 or 1, and no further" {
+  expect risky_repair().with_figure("p", number("11/10")) fails :negative_probability("breaks")
+  expect risky_repair().with_figure("p", number("-1/10")) fails :negative_probability("holds")
+  expect risky_repair().with_figure("p", number("1")).outcomes().map(each => each.payoff)
+    == [number("-400")]
+}
+
+test "that holds where no plan can go, too" {
+  tree = gamble(Amount.whole(0), Amount.whole(0), risky_repair())
+  expect tree.with_figure("p", number("2")) fails :negative_probability("breaks")
+}
+
+test "a figure can be in the probabilities of events that follow one another" {
+  p = figure("p", "3/5")
+  tree = Tree.choice([
+    option("stay", "50"),
+    option("go", "0", gamble(p, Amount.whole(0), gamble(p, Amount.whole(100)))),
+  ])
+  expect tree.best_plan().choice_after([]) == "stay"
+
+  likelier = tree.with_figure("p", number("4/5"))
+  expect likelier.best_plan().choice_after([]) == "go"
+  expect likelier.expected_payoff == number("64")
+}
+
+test "however it's changed, a tree gives the answers of one with the numbers written in" (
+  seed: u64,
+) {
+  var rng = random.new(seed), values = formulas.first_values()
+  var sketch = formulas.random_sketch(edit rng, each(formulas.Style.all))
+  var tree = sketch.tree(values)
+  for _ in 0..8 {
+    plain = sketch.written_in(values)
+    expect tree.expected_payoff == plain.expected_payoff
+    expect tree.best_plan() == plain.best_plan()
+    expect tree.outcomes() == plain.outcomes()
+    expect tree.spread() == plain.spread()
+    expect tree.break_evens() == plain.break_evens()
+    expect tree.figures() == sketch.figures(values)
+
+    (name, value) =
+      (formulas.names[rng.below(formulas.names.size)], formulas.random_value(edit rng))
+    var moved = copy values
+    moved[name] = value
+    if rng.below(4) == 0 and rng.choice(sketch.paths()) is some(path) {
+      tree = tree.with_payoff(path, value)
+      sketch.fix_payoff(path, value)
+    } else if not sketch.figures(values).any(each => each.name == name) {
+      expect tree.with_figure(name, value) fails NoSuchFigure { .. }
+    } else if sketch.negative_events(moved).is_empty() {
+      tree = tree.with_figure(name, value)
+      values = moved
+    } else {
+      expect tree.with_figure(name, value) fails :negative_probability(label)
+        and sketch.negative_events(moved).has(label)
+    }
+  }
+}
+
+expect "{NoSuchFigure { name: "cost" }}" == `the tree has no figure named "cost"`
 
 expect "{Refusal.unbalanced_figure("p")}"
   == `a chance node's probabilities wouldn't total 1 if the figure "p" moved`
