@@ -59,6 +59,14 @@ pub fn Line.where_not_negative(self) -> Span {
   }
 }
 
+pub fn Line.is_zero_throughout(self, span: Span) -> Bool {
+  if (span.from, span.until) is (:just_below(low), :just_above(high)) and low.compare(high) == 0 {
+    return @at(low).is_zero()
+  }
+
+  @present.is_zero() and @slope.is_zero()
+}
+
 // The branches that a plan follows out of one node. Neighboring plans have most of their picks in
 // common, so these are shared, and a whole Plan is only built for a range that's returned.
 pub type Picks = empty | one(Pick) | both(Frozen<Picks>, Frozen<Picks>)
@@ -80,9 +88,23 @@ pub data Piece { until: Cut, worth: Line, picks: Frozen<Picks> }
 // The pieces are in order, and the last one ends at the top.
 pub type Curve = List<Piece>
 
-// A curve that has nothing to pick.
-pub fn straight(take worth: Line) -> Curve {
-  [Piece { until: :top, worth, picks: Frozen.of(Picks.empty) }]
+// A worth that never moves, with nothing to pick.
+pub fn flat(worth: Fraction) -> Curve {
+  line = Line { present: worth, slope: Fraction.whole(0) }
+  [Piece { until: :top, worth: line, picks: Frozen.of(Picks.empty) }]
+}
+
+// A curve as it looks from before the branch that leads to it, which is at `at` in its node.
+pub fn through_branch(curve: [Piece], at: Size, payoff: Line) -> Curve {
+  curve.map(piece => Piece {
+    until: piece.until,
+    worth: payoff.add(piece.worth),
+    picks: Frozen.of(Picks.one(Pick { at, then: piece.picks })),
+  })
+}
+
+pub fn weighted(curve: [Piece], probability: Fraction) -> Curve {
+  curve.map(piece => Piece { ..piece, worth: piece.worth.mul(probability) })
 }
 
 // At each shift, this takes the highest curve, or the first of those that tie. Halving the list

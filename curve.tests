@@ -9,11 +9,8 @@ fn line(numbers: (Small, Small)) -> Line {
 
 // Each line is picked by its position.
 fn envelope(lines: Lines) -> Curve {
-  highest(List.filled_by(lines.size, at => {
-    picks = Picks.one(Pick { at, then: Frozen.of(Picks.empty) })
-    curve: Curve = [Piece { until: :top, worth: line(lines[at]), picks: Frozen.of(picks) }]
-    curve
-  }))
+  nothing = flat(Fraction.whole(0))
+  highest(List.filled_by(lines.size, at => through_branch(nothing, at, line(lines[at]))))
 }
 
 // These include every place where two lines can cross, and one between each two of those.

@@ -8,6 +8,7 @@ part plan
 part outcomes
 part what_if
 part figures
+part ranges
 part break_even
 part proofs/plan
 part proofs/outcomes
@@ -16,6 +17,7 @@ part proofs/leeway
 part proofs/break_even
 part proofs/break_evens
 
+import ./curve { Curve, Cut, Picks, Span }
 import ./fraction
 import ./name_map { NameMap }
 import ./rational { one, zero }

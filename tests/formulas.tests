@@ -153,6 +153,16 @@ pub fn Sketch.negative_events(self, values: Values) -> List<Text> {
   @all_branches().filter(b => b.probability.at(values).sign() < 0).map(b => b.label)
 }
 
+// The events that have the figure in their probability, and again in their payoff or after them.
+pub fn Sketch.compounding_events(self, name: Str) -> List<Text> {
+  @all_branches().filter(b => b.compounds(name)).map(b => b.label)
+}
+
+fn Branch.compounds(self, name: Str) -> Bool {
+  later = @then.all_branches().flat_map(b => [b.probability, b.payoff])
+  @probability.follows(name) and (@payoff.follows(name) or later.any(each => each.follows(name)))
+}
+
 // A label begins with the labels above it, each of which is one digit longer than the last.
 pub fn Sketch.paths(self) -> List<List<Text>> {
   @all_branches().map(b => List.filled_by(b.label.size, at => copy b.label[..at + 1]))
