@@ -81,12 +81,14 @@ pub proof fn choice_after_follows_the_best_plan(tree: Tree, path: [Text]) {
 // Prints a line for each choice, under the events that lead to it. An event that leads to no
 // further choice is left out.
 pub Plan is Shown {
-  fn text(self) -> Text {
-    var lines = List<Line>()
-    @add_lines(0, edit lines)
-    if lines.is_empty() { return "nothing to choose" }
-    lines.map(line => "  ".repeat(line.depth) + line.text).join("\n")
-  }
+  fn text(self) -> Text { @indented(0) }
+}
+
+fn Plan.indented(self, depth: Size) -> Text {
+  var lines = List<Line>()
+  @add_lines(depth, edit lines)
+  if lines.is_empty() { lines.push(Line { depth, text: "nothing to choose" }) }
+  lines.map(line => "  ".repeat(line.depth) + line.text).join("\n")
 }
 
 type Line { depth: Size, text: Text }

@@ -20,6 +20,33 @@ pub fn Range.has(self, value: Fraction) -> Bool {
 // `inward` is positive for a value on the range's side of the end, and 0 for the end's own.
 fn End.admits(self, inward: Int) -> Bool { inward > 0 or (inward == 0 and @is_included) }
 
+// Prints the values and what's expected at their ends, with the plan indented below them.
+pub Range is Shown {
+  fn text(self) -> Text { "{@heading()}:\n{@plan.indented(1)}" }
+}
+
+fn Range.heading(self) -> Text {
+  match (@low, @high) {
+    (none, none) => "at any value"
+    (some(low), none) => "{low.as_low()}, expecting {low.expectation()}"
+    (none, some(high)) => "{high.as_high()}, expecting {high.expectation()}"
+    (some(low), some(high)) if low.value == high.value =>
+      "exactly {low.value}, expecting {low.expected_payoff}"
+    (some(low), some(high)) =>
+      "{low.as_low()} and {high.as_high()}, expecting {low.expectation()} and {high.expectation()}"
+  }
+}
+
+fn End.as_low(self) -> Text {
+  if @is_included { "at least {@value}" } else { "above {@value}" }
+}
+
+fn End.as_high(self) -> Text {
+  if @is_included { "at most {@value}" } else { "below {@value}" }
+}
+
+fn End.expectation(self) -> Text { "{@expected_payoff} at {@value}" }
+
 // The figure is in an event's probability, and again in that event's payoff or somewhere after it.
 pub data CompoundedFigure { name: Text, event: Text }
 

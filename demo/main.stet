@@ -1,7 +1,10 @@
 // A pump is failing. Should we replace it, repair it, or pay for a test first?
-import decisions { Event, Fraction, Option, Tree }
+import decisions { Amount, Event, Fraction, Option, Tree }
 
-fn replace_pump() -> Option { Option { label: "replace", payoff: Fraction.whole(-900) } }
+// A new pump can be bought in three places in the tree, and its price is the same in each.
+fn replace_pump() -> Option {
+  Option("replace", Amount.figure("price", Fraction.whole(900)).neg())
+}
 
 // A repair is cheaper, but if it doesn't hold, the emergency that follows costs far more.
 fn repair_pump(chance_of_holding: Fraction) -> Option {
@@ -37,6 +40,9 @@ fn main() {
 
   Console.print("\nBreak-even points:")
   for break_even in tree.break_evens() { Console.print("{break_even}") }
+
+  Console.print("\nThe best plan for each price of a new pump:")
+  for range in tree.ranges("price") { Console.print("{range}") }
 
   Console.print("\nIf the test cost 200:")
   Console.print("{tree.with_payoff(["test"], Fraction.whole(-200)).best_plan()}")

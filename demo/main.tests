@@ -8,5 +8,7 @@ test "the demo advises a test, unless it costs too much" {
   expect printed.starts_with("The best plan is expected to pay -770.00:\nchoose test\n")
   expect printed.contains("\n1/20 for -1850: test > sound > repair > breaks\n")
   expect printed.contains("\nthe plan changes if test pays -180 or less\n")
+  expect printed.contains("new pump:\nat most 640, expecting -640 at 640:\n  choose replace\n")
+  expect printed.contains("\nat least 1280, expecting -960 at 1280:\n  choose repair\n")
   expect printed.ends_with("If the test cost 200:\nchoose replace\n")
 }

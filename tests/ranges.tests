@@ -138,6 +138,26 @@ test "a figure may come before an event, or after its sibling, or after it with 
   expect described(tree, "p") == ["[0: 0, 1/2: 3/4] go if a: idle"]
 }
 
+test "a printed range shows which ends belong to it" {
+  expect priced_pump().ranges("price").map(range => "{range}") == [
+    "at most 640, expecting -640 at 640:\n  choose replace",
+    "above 640 and below 1280, expecting -640 at 640 and -960 at 1280:\n"
+      + "  choose test\n  if sound:\n    choose repair\n  if worn:\n    choose replace",
+    "at least 1280, expecting -960 at 1280:\n  choose repair",
+  ]
+  expect "{risky_repair().ranges("p")[0]}"
+    == "at least 0 and at most 1/2, expecting -900 at 0 and -900 at 1/2:\n  choose replace"
+
+  x = figure("x", "5")
+  tree = Tree.choice([option("wait", "0"), Option("buy", x), Option("sell", x.neg())])
+  expect tree.ranges("x").map(range => "{range}") == [
+    "below 0, expecting 0 at 0:\n  choose sell",
+    "exactly 0, expecting 0:\n  choose wait",
+    "above 0, expecting 0 at 0:\n  choose buy",
+  ]
+  expect "{gamble(Amount.whole(1), x).ranges("x")[0]}" == "at any value:\n  nothing to choose"
+}
+
 expect "{CompoundedFigure { name: "p", event: "win" }}"
   == `the figure "p" is both in the probability of "win" and in what that event leads to, `
     + "so its boundaries needn't be fractions"
