@@ -50,11 +50,13 @@ pub fn Amount.mul(self, factor: Fraction) -> Amount {
 // This and `add_multiples` put the smaller map into the larger, so that adding a few figures to
 // many is quick.
 fn join_figures(a: NameMap, b: NameMap) -> NameMap fails Refusal {
-  if a.size() < b.size() { return join_figures(b, a) }
+  if a.size() < b.size() { with_figures(b, a) } else { with_figures(a, b) }
+}
 
-  var joined = a
-  for entry in b.entries() {
-    if a.get(entry.name) is some(value) {
+fn with_figures(known: NameMap, more: NameMap) -> NameMap fails Refusal {
+  var joined = known
+  for entry in more.entries() {
+    if known.get(entry.name) is some(value) {
       if value.compare(entry.number) != 0 { fail :two_values(entry.name) }
     } else {
       joined.put(entry.name, entry.number)
@@ -65,11 +67,13 @@ fn join_figures(a: NameMap, b: NameMap) -> NameMap fails Refusal {
 }
 
 fn add_multiples(a: NameMap, b: NameMap) -> NameMap {
-  if a.size() < b.size() { return add_multiples(b, a) }
+  if a.size() < b.size() { with_multiples(b, a) } else { with_multiples(a, b) }
+}
 
-  var sum = a
-  for entry in b.entries() {
-    sum.put(entry.name, multiple_in(a, entry.name).add(entry.number))
+fn with_multiples(known: NameMap, more: NameMap) -> NameMap {
+  var sum = known
+  for entry in more.entries() {
+    sum.put(entry.name, multiple_in(known, entry.name).add(entry.number))
   }
 
   sum

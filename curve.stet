@@ -24,9 +24,9 @@ pub fn earlier(a: Cut, b: Cut) -> Cut {
 // The shifts between two cuts.
 pub data Span { from: Cut = :bottom, until: Cut = :top }
 
-pub fn Span.overlap(self, other: Span) -> Span {
-  from = if @from.precedes(other.from) { other.from } else { @from }
-  Span { from, until: earlier(@until, other.until) }
+pub fn Span.narrow_to(edit self, other: Span) {
+  if @from.precedes(other.from) { @from = other.from }
+  if other.until.precedes(@until) { @until = other.until }
 }
 
 // A number that's `present` now, and rises by `slope` for each unit of shift.

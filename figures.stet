@@ -29,6 +29,8 @@ type Move { name: Text, value: Fraction, shift: Fraction }
 
 // Only the nodes that have the figure somewhere below them are folded again.
 fn Tree.moved(take self, move: Move) -> Tree fails Refusal {
+  claim terminates
+
   if not @figure_values.has(move.name) { return self }
   match take @node {
     :end => panic("a leaf has no figures")
@@ -36,6 +38,8 @@ fn Tree.moved(take self, move: Move) -> Tree fails Refusal {
       var options = take choice.options
       for edit option in options {
         move.apply(edit option.payoff, edit option.payoff_terms)
+
+        // allow(deep-input): This goes only as deep as the tree, like the other walks.
         option.then = replace(edit option.then, Tree.end()).moved(move)
       }
 

@@ -61,11 +61,12 @@ pub CompoundedFigure is Shown {
 // of them, and neighbors have different plans.
 pub fn Tree.ranges(self, name: Str) -> List<Range> fails NoSuchFigure | CompoundedFigure {
   present = @figure_values.get(name) else fail NoSuchFigure { name }
-  allowed = @allowed_shifts(name)
+  var allowed = Span {}
+  @narrow(name, edit allowed)
 
   var ranges = List<Range>(), from = allowed.from
   for piece in @curve(name) {
-    span = Span { from, until: curve.earlier(piece.until, allowed.until) }
+    span = Span { from: copy from, until: curve.earlier(piece.until, allowed.until) }
     if not span.from.precedes(span.until) { continue }
     ranges.push(Range {
       plan: @picked_plan(piece.picks, name, span),
@@ -84,27 +85,26 @@ fn end_at(cut: Cut, is_included: Bool, present: Fraction, worth: curve.Line) -> 
   End { value: present.add(shift), is_included, expected_payoff: worth.at(shift) }
 }
 
-// Returns the shifts that leave no probability negative.
-fn Tree.allowed_shifts(self, name: Str) -> Span fails CompoundedFigure {
-  var allowed = Span {}
-  if not @figure_values.has(name) { return allowed }
-  match @node {
-    :end => {}
-    :choice(choice) => for option in choice.options {
-      allowed = allowed.overlap(option.then.allowed_shifts(name))
-    }
-    :chance(events) => for event in events {
-      if not event.probability_terms.follows(name) {
-        allowed = allowed.overlap(event.then.allowed_shifts(name))
-      } else if event.payoff_terms.follows(name) or event.then.follows(name) {
-        fail CompoundedFigure { name, event: event.label }
-      } else {
-        allowed = allowed.overlap(event.probability_line(name).where_not_negative())
-      }
-    }
+// Takes out the shifts that would make a probability negative.
+fn Tree.narrow(self, name: Str, edit allowed: Span) fails CompoundedFigure {
+  claim terminates
+
+  if not @figure_values.has(name) { return }
+  if @node is :chance(events) {
+    for event in events { event.narrow(name, edit allowed) }
   }
 
-  allowed
+  // allow(deep-input): This goes only as deep as the tree, like the other walks.
+  for branch in @branches() { branch.then.narrow(name, edit allowed) }
+}
+
+fn Event.narrow(self, name: Str, edit allowed: Span) fails CompoundedFigure {
+  if not @probability_terms.follows(name) { return }
+  if @payoff_terms.follows(name) or @then.follows(name) {
+    fail CompoundedFigure { name, event: @label }
+  }
+
+  allowed.narrow_to(@probability_line(name).where_not_negative())
 }
 
 // Whether any number in the tree moves with the figure. It's not enough that the tree has it, since
@@ -136,6 +136,20 @@ fn Event.probability_line(self, name: Str) -> curve.Line {
 
 // The tree's worth at each shift. A new piece starts only where the best plan changes.
 fn Tree.curve(self, name: Str) -> Curve {
+  claim terminates
+
+  var later = List<Curve>()
+  if @figure_values.has(name) {
+    // allow(deep-input): This goes only as deep as the tree, like the other walks.
+    for branch in @branches() { later.push(branch.then.curve(name)) }
+  }
+
+  @fold_curves(name, later)
+}
+
+// `later` has the curve of the tree that each branch leads to. This is kept out of the recursion,
+// whose frames have to be small for a deep tree to fit on the stack.
+fn Tree.fold_curves(self, name: Str, later: [Curve]) -> Curve {
   if not @figure_values.has(name) { return curve.flat(@expected_payoff) }
   var curves = List<Curve>()
   match @node {
@@ -143,20 +157,19 @@ fn Tree.curve(self, name: Str) -> Curve {
     :choice(choice) => {
       for at, option in choice.options {
         payoff = option.payoff_terms.line(option.payoff, name)
-        curves.push(curve.through_branch(option.then.curve(name), at, payoff))
+        curves.push(curve.through_branch(later[at], at, payoff))
       }
 
       curve.highest(curves)
     }
     :chance(events) => {
-      for at, event in events { curves.push(event.curve(at, name)) }
+      for at, event in events { curves.push(event.curve(at, name, later[at])) }
       curve.total(curves)
     }
   }
 }
 
-// What an event adds to its node's worth at each shift.
-fn Event.curve(self, at: Size, name: Str) -> Curve {
+fn Event.curve(self, at: Size, name: Str, then: Curve) -> Curve {
   // Either nothing after the event moves, or it never happens, so no choice after it starts a
   // piece.
   if @probability_terms.follows(name) or @probability.is_zero() {
@@ -165,7 +178,7 @@ fn Event.curve(self, at: Size, name: Str) -> Curve {
   }
 
   payoff = @payoff_terms.line(@payoff, name)
-  curve.weighted(curve.through_branch(@then.curve(name), at, payoff), @probability)
+  curve.weighted(curve.through_branch(then, at, payoff), @probability)
 }
 
 // Builds the plan of a range. Where there are no picks, it's the same as at present.
