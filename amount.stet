@@ -8,12 +8,19 @@ pub type Amount { pub readonly present: Fraction, terms: Terms }
 
 // The figures in an amount: the present value of each, and how many times the amount counts it.
 pub type Terms { figures: NameMap, multiples: NameMap }
+  claim every name: Text {
+    (@multiples.value_of(name) is none) == (@figures.value_of(name) is none)
+  }
 
 pub fn Terms.empty() -> Terms {
+  claim result.is_empty()
+
   Terms { figures: NameMap.empty(), multiples: NameMap.empty() }
 }
 
 pub fn Amount.fixed(take value: Fraction) -> Amount {
+  claim result.present.value() == (old value).value() and result.terms.is_empty()
+
   Amount { present: value, terms: Terms.empty() }
 }
 
@@ -21,14 +28,30 @@ pub fn Amount.whole(n: Int) -> Amount { Amount.fixed(Fraction.whole(n)) }
 
 // The figure with this name and present value.
 pub fn Amount.figure(name: Str, take value: Fraction) -> Amount {
-  var terms = Terms.empty()
-  terms.figures.put(name, value)
-  terms.multiples.put(name, Fraction.whole(1))
-  Amount { present: value, terms }
+  claim result.present.value() == (old value).value()
+  claim result.terms.figures.value_of(name) == (old value).value()
+    and result.terms.multiple(name) == one()
+  claim every other: Text {
+    other == name or result.terms.figures.value_of(other) is none
+  }
+
+  var figures = NameMap.empty(), multiples = NameMap.empty()
+  figures.put(name, value)
+  multiples.put(name, Fraction.whole(1))
+  Amount { present: value, terms: Terms { figures, multiples } }
 }
 
 // Fails if the two amounts give one name different values.
 pub fn Amount.add(self, other: Amount) -> Amount fails Refusal {
+  claim succeeds == agree(@terms.figures, other.terms.figures)
+  claim if succeeds {
+    result.present.value() == @present.value().plus(other.present.value())
+      and is_union(result.terms.figures, @terms.figures, other.terms.figures)
+      and every name: Text {
+        result.terms.multiple(name) == @terms.multiple(name).plus(other.terms.multiple(name))
+      }
+  }
+
   terms = Terms {
     figures: join_figures(@terms.figures, other.terms.figures),
     multiples: add_multiples(@terms.multiples, other.terms.multiples),
@@ -37,25 +60,85 @@ pub fn Amount.add(self, other: Amount) -> Amount fails Refusal {
   Amount { present: @present.add(other.present), terms }
 }
 
-pub fn Amount.sub(self, other: Amount) -> Amount fails Refusal { @add(other.neg()) }
+pub fn Amount.sub(self, other: Amount) -> Amount fails Refusal {
+  claim succeeds == agree(@terms.figures, other.terms.figures)
+  claim if succeeds {
+    result.present.value() == @present.value().minus(other.present.value())
+      and is_union(result.terms.figures, @terms.figures, other.terms.figures)
+      and every name: Text {
+        result.terms.multiple(name) == @terms.multiple(name).minus(other.terms.multiple(name))
+      }
+  }
 
-pub fn Amount.neg(self) -> Amount { @mul(Fraction.whole(-1)) }
+  @add(other.neg())
+}
+
+pub fn Amount.neg(self) -> Amount {
+  claim result.present.value() == @present.value().negated()
+  claim identical(result.terms.figures, @terms.figures)
+  claim every name: Text {
+    result.terms.multiple(name) == @terms.multiple(name).negated()
+  }
+
+  prove every x: Rational { x.times(rational.ratio(-1, 1)) == x.negated() } by {
+    rational.negation_of_ratio(1, 1)
+    rational.product_of_negation(x, one())
+    rational.identities(x)
+  }
+
+  @mul(Fraction.whole(-1))
+}
 
 pub fn Amount.mul(self, factor: Fraction) -> Amount {
+  claim result.present.value() == @present.value().times(factor.value())
+  claim identical(result.terms.figures, @terms.figures)
+  claim every name: Text {
+    result.terms.multiple(name) == @terms.multiple(name).times(factor.value())
+  }
+
+  proof rational.identities(factor.value())
   var multiples = NameMap.empty()
-  for entry in @terms.multiples.entries() { multiples.put(entry.name, entry.number.mul(factor)) }
+  entries = @terms.multiples.entries()
+  for at, entry in entries {
+    invariant every i in 0..at { multiples.value_of(entries[i].name) is not none }
+    invariant every name: Text {
+      if multiples.value_of(name) is some(scaled) {
+        @terms.multiples.value_of(name) is some(multiple)
+          and scaled == multiple.times(factor.value())
+      }
+    }
+
+    multiples.put(entry.name, entry.number.mul(factor))
+  }
+
   Amount { present: @present.mul(factor), terms: Terms { ..@terms, multiples } }
 }
 
 // This and `add_multiples` put the smaller map into the larger, so that adding a few figures to
 // many is quick.
 fn join_figures(a: NameMap, b: NameMap) -> NameMap fails Refusal {
+  claim succeeds == agree(a, b)
+  claim if succeeds { is_union(result, a, b) }
+
   if a.size() < b.size() { with_figures(b, a) } else { with_figures(a, b) }
 }
 
 fn with_figures(known: NameMap, more: NameMap) -> NameMap fails Refusal {
+  claim succeeds == agree(known, more)
+  claim if succeeds { is_union(result, known, more) }
+
   var joined = known
-  for entry in more.entries() {
+  entries = more.entries()
+  for at, entry in entries {
+    invariant every i in 0..at {
+      joined.value_of(entries[i].name) == more.value_of(entries[i].name)
+    }
+
+    invariant every name: Text {
+      joined.value_of(name) == known.value_of(name)
+        or (known.value_of(name) is none and joined.value_of(name) == more.value_of(name))
+    }
+
     if known.get(entry.name) is some(value) {
       if value.compare(entry.number) != 0 { fail :two_values(entry.name) }
     } else {
@@ -67,18 +150,79 @@ fn with_figures(known: NameMap, more: NameMap) -> NameMap fails Refusal {
 }
 
 fn add_multiples(a: NameMap, b: NameMap) -> NameMap {
+  claim is_sum(result, a, b)
+
+  prove every name: Text {
+    multiple_of(a, name).plus(multiple_of(b, name))
+      == multiple_of(b, name).plus(multiple_of(a, name))
+  } by {
+    rational.commutes(multiple_of(a, name), multiple_of(b, name))
+  }
+
   if a.size() < b.size() { with_multiples(b, a) } else { with_multiples(a, b) }
 }
 
 fn with_multiples(known: NameMap, more: NameMap) -> NameMap {
+  claim is_sum(result, known, more)
+
   var sum = known
-  for entry in more.entries() {
+  entries = more.entries()
+  for at, entry in entries {
+    invariant every i in 0..at {
+      sum.value_of(entries[i].name)
+        == multiple_of(known, entries[i].name).plus(entries[i].number.value())
+    }
+
+    invariant every name: Text {
+      more.value_of(name) is not none or sum.value_of(name) == known.value_of(name)
+    }
+
     sum.put(entry.name, multiple_in(known, entry.name).add(entry.number))
+  }
+
+  prove every name: Text {
+    multiple_of(known, name).plus(zero()) == multiple_of(known, name)
+  } by {
+    rational.identities(multiple_of(known, name))
   }
 
   sum
 }
 
 fn multiple_in(multiples: NameMap, name: Str) -> Fraction {
+  claim result.value() == multiple_of(multiples, name)
+
   multiples.get(name) else Fraction.whole(0)
+}
+
+// The claims above are written in terms of these definitions, which are never compiled.
+
+spec fn Terms.is_empty(self) -> Bool {
+  every name: Text { @figures.value_of(name) is none }
+}
+
+spec fn Terms.multiple(self, name: Str) -> Rational { multiple_of(@multiples, name) }
+
+spec fn multiple_of(multiples: NameMap, name: Str) -> Rational {
+  multiples.value_of(name) else zero()
+}
+
+// No name has one value here and another there.
+spec fn agree(a: NameMap, b: NameMap) -> Bool {
+  every name: Text {
+    a.value_of(name) is none or b.value_of(name) is none or a.value_of(name) == b.value_of(name)
+  }
+}
+
+spec fn is_union(joined: NameMap, a: NameMap, b: NameMap) -> Bool {
+  every name: Text {
+    joined.value_of(name) == (a.value_of(name) else b.value_of(name))
+  }
+}
+
+spec fn is_sum(sum: NameMap, a: NameMap, b: NameMap) -> Bool {
+  every name: Text {
+    multiple_of(sum, name) == multiple_of(a, name).plus(multiple_of(b, name))
+      and (sum.value_of(name) is none) == (a.value_of(name) is none and b.value_of(name) is none)
+  }
 }

@@ -16,6 +16,7 @@ part proofs/what_if
 part proofs/leeway
 part proofs/break_even
 part proofs/break_evens
+part proofs/figures
 
 import ./curve { Curve, Cut, Picks, Span }
 import ./fraction
@@ -74,6 +75,7 @@ pub fn Event.new(
 // value of each figure that's anywhere in it.
 pub type Tree { node: Node, pub readonly expected_payoff: Fraction, figure_values: NameMap }
   claim @node.folds_to(@expected_payoff.value())
+  claim @node.has_figures(@figure_values)
 
 type Node = end | choice(Choice) | chance(List<Event>)
 type Choice { options: List<Option>, best: Size } where best < options.size
@@ -111,7 +113,10 @@ pub fn Tree.end() -> Tree {
 
 // A node where you pick one of the options. If several are equally good, the first of them wins.
 pub fn Tree.choice(take options: List<Option>) -> Tree fails Refusal {
-  claim succeeds == ((old options).size > 0 and are_distinct((old options).map(each => each.label)))
+  claim succeeds
+    == ((old options).size > 0
+      and are_distinct((old options).map(each => each.label))
+      and options_agree(old options))
   claim if succeeds {
     result.node is :choice(kept) and identical(kept.options, old options)
   }
@@ -155,7 +160,9 @@ pub fn Tree.chance(take events: List<Event>) -> Tree fails Refusal {
   claim succeeds
     == (total_probability(given) == one()
       and none_is_negative(given)
-      and are_distinct(given.map(each => each.label)))
+      and are_distinct(given.map(each => each.label))
+      and events_agree(given)
+      and is_balanced(given))
   claim if succeeds { result.node is :chance(kept) and identical(kept, given) }
 
   refuse_repeats(events.map(event => event.label))

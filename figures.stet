@@ -11,6 +11,15 @@ pub NoSuchFigure is Shown {
 
 // Returns the tree's figures with their present values, in order of name.
 pub fn Tree.figures(self) -> List<Figure> {
+  claim every figure in result { @figure_values.value_of(figure.name) == figure.value.value() }
+  claim every name: Text {
+    if @figure_values.value_of(name) is not none {
+      any figure in result { figure.name == name }
+    }
+  }
+
+  claim every i in 1..result.size { result[i - 1].name <= result[i].name }
+
   entries = @figure_values.entries().sorted_by(entry => entry.name)
   entries.map(entry => Figure { name: entry.name, value: entry.number })
 }
@@ -65,8 +74,13 @@ fn Move.apply(self, edit present: Fraction, edit terms: Terms) {
 }
 
 fn figures_of_options(options: [Option]) -> NameMap fails Refusal {
+  claim succeeds == options_agree(options)
+  claim if succeeds { lists_options(result, options) }
+
   var found = NameMap.empty()
-  for option in options {
+  for at, option in options {
+    invariant lists_options(found, options[..at])
+
     found = join_figures(found, option.payoff_terms.figures)
     found = join_figures(found, option.then.figure_values)
   }
@@ -75,8 +89,13 @@ fn figures_of_options(options: [Option]) -> NameMap fails Refusal {
 }
 
 fn figures_of_events(events: [Event]) -> NameMap fails Refusal {
+  claim succeeds == events_agree(events)
+  claim if succeeds { lists_events(result, events) }
+
   var found = NameMap.empty()
-  for event in events {
+  for at, event in events {
+    invariant lists_events(found, events[..at])
+
     found = join_figures(found, event.probability_terms.figures)
     found = join_figures(found, event.payoff_terms.figures)
     found = join_figures(found, event.then.figure_values)
@@ -87,12 +106,112 @@ fn figures_of_events(events: [Event]) -> NameMap fails Refusal {
 
 // If a figure's multiples didn't total zero, setting it would change the total probability.
 fn refuse_unbalanced(events: [Event]) fails Refusal {
+  claim succeeds == is_balanced(events)
+
   var totals = NameMap.empty()
-  for event in events {
+  for at, event in events {
+    invariant every name: Text {
+      multiple_of(totals, name) == total_multiple(events[..at], name)
+    }
+
     totals = add_multiples(totals, event.probability_terms.multiples)
   }
 
   for entry in totals.entries() {
     if not entry.number.is_zero() { fail :unbalanced_figure(entry.name) }
   }
+}
+
+// The claims above are written in terms of these definitions, which are never compiled.
+
+// The map has just the figures that the node's branches use, and no setting can change the total of
+// the node's probabilities.
+spec fn Node.has_figures(self, values: NameMap) -> Bool {
+  opaque
+
+  match self {
+    :end => every name: Text { values.value_of(name) is none }
+    :choice(choice) => lists_options(values, choice.options)
+    :chance(events) => lists_events(values, events) and is_balanced(events)
+  }
+}
+
+spec fn lists_options(values: NameMap, options: [Option]) -> Bool {
+  (every option in options { option.is_within(values) }) and every name: Text {
+    if values.value_of(name) is not none {
+      any option in options { option.has_figure(name) }
+    }
+  }
+}
+
+spec fn lists_events(values: NameMap, events: [Event]) -> Bool {
+  (every event in events { event.is_within(values) }) and every name: Text {
+    if values.value_of(name) is not none {
+      any event in events { event.has_figure(name) }
+    }
+  }
+}
+
+spec fn is_within(some_values: NameMap, values: NameMap) -> Bool {
+  every name: Text {
+    some_values.value_of(name) is none or some_values.value_of(name) == values.value_of(name)
+  }
+}
+
+spec fn Option.is_within(self, values: NameMap) -> Bool {
+  is_within(@payoff_terms.figures, values) and is_within(@then.figure_values, values)
+}
+
+spec fn Event.is_within(self, values: NameMap) -> Bool {
+  is_within(@probability_terms.figures, values)
+    and is_within(@payoff_terms.figures, values)
+    and is_within(@then.figure_values, values)
+}
+
+spec fn Option.has_figure(self, name: Str) -> Bool {
+  @payoff_terms.figures.value_of(name) is not none or @then.figure_values.value_of(name) is not none
+}
+
+spec fn Event.has_figure(self, name: Str) -> Bool {
+  @probability_terms.figures.value_of(name) is not none
+    or @payoff_terms.figures.value_of(name) is not none
+    or @then.figure_values.value_of(name) is not none
+}
+
+// No name has two values, in one branch or in two.
+spec fn options_agree(options: [Option]) -> Bool {
+  every a in options {
+    every b in options {
+      b.agrees_with(a.payoff_terms.figures) and b.agrees_with(a.then.figure_values)
+    }
+  }
+}
+
+spec fn events_agree(events: [Event]) -> Bool {
+  every a in events {
+    every b in events {
+      b.agrees_with(a.probability_terms.figures)
+        and b.agrees_with(a.payoff_terms.figures)
+        and b.agrees_with(a.then.figure_values)
+    }
+  }
+}
+
+spec fn Option.agrees_with(self, values: NameMap) -> Bool {
+  agree(@payoff_terms.figures, values) and agree(@then.figure_values, values)
+}
+
+spec fn Event.agrees_with(self, values: NameMap) -> Bool {
+  agree(@probability_terms.figures, values)
+    and agree(@payoff_terms.figures, values)
+    and agree(@then.figure_values, values)
+}
+
+spec fn is_balanced(events: [Event]) -> Bool {
+  every name: Text { total_multiple(events, name) == zero() }
+}
+
+spec fn total_multiple(events: [Event], name: Str) -> Rational {
+  last = events.last() else return zero()
+  total_multiple(events[..events.size - 1], name).plus(last.probability_terms.multiple(name))
 }

@@ -23,8 +23,11 @@ fn Tree.refolded(take self, path: [Text], take payoff: Fraction) -> Tree? fails 
   claim succeeds and (result is none) == ((old self).payoff_at(path) is none)
   claim if succeeds and result is some(changed) {
     (old self).becomes(changed, path, (old payoff).value())
+      and is_within(changed.figure_values, (old self).figure_values)
   }
 
+  spec known = @figure_values
+  proof figures_are_known(self)
   label = try path.first()
   match take @node {
     :end => none
@@ -38,6 +41,7 @@ fn Tree.refolded(take self, path: [Text], take payoff: Fraction) -> Tree? fails 
         option.then = try replace(edit option.then, Tree.end()).refolded(path[1..], payoff)
       }
 
+      proof known_options_agree(options, known)
       Tree.choice(options)
     }
     :chance(listed) => {
@@ -52,6 +56,8 @@ fn Tree.refolded(take self, path: [Text], take payoff: Fraction) -> Tree? fails 
       }
 
       proof same_probabilities_have_the_same_total(before, events)
+      proof same_multiples_are_balanced(before, events)
+      proof known_events_agree(events, known)
       Tree.chance(events)
     }
   }
@@ -76,8 +82,8 @@ spec fn Tree.payoff_at(self, path: [Text]) -> Rational? {
   }
 }
 
-// The changed tree pays `amount` at the path. Every other payoff, and every label and probability,
-// is as it was, and so is the order of the branches.
+// The changed tree pays a fixed `amount` at the path. Every other payoff, and every label and
+// probability, is as it was, and so is the order of the branches.
 spec fn Tree.becomes(self, changed: Tree, path: [Text], amount: Rational) -> Bool {
   label = path.first() else return false
   match (@node, changed.node) {
@@ -98,18 +104,27 @@ spec fn Tree.becomes(self, changed: Tree, path: [Text], amount: Rational) -> Boo
 spec fn Option.becomes(self, changed: Option, rest: [Text], amount: Rational) -> Bool {
   changed.label == @label
     and if rest.is_empty() {
-      changed.payoff.value() == amount and identical(changed.then, @then)
+      changed.payoff.value() == amount
+        and changed.payoff_terms.is_empty()
+        and identical(changed.then, @then)
     } else {
-      identical(changed.payoff, @payoff) and @then.becomes(changed.then, rest, amount)
+      identical(changed.payoff, @payoff)
+        and identical(changed.payoff_terms, @payoff_terms)
+        and @then.becomes(changed.then, rest, amount)
     }
 }
 
 spec fn Event.becomes(self, changed: Event, rest: [Text], amount: Rational) -> Bool {
   changed.label == @label
     and identical(changed.probability, @probability)
+    and identical(changed.probability_terms, @probability_terms)
     and if rest.is_empty() {
-      changed.payoff.value() == amount and identical(changed.then, @then)
+      changed.payoff.value() == amount
+        and changed.payoff_terms.is_empty()
+        and identical(changed.then, @then)
     } else {
-      identical(changed.payoff, @payoff) and @then.becomes(changed.then, rest, amount)
+      identical(changed.payoff, @payoff)
+        and identical(changed.payoff_terms, @payoff_terms)
+        and @then.becomes(changed.then, rest, amount)
     }
 }
