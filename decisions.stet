@@ -164,6 +164,11 @@ pub fn Tree.chance(take events: List<Event>) -> Tree fails Refusal {
       and events_agree(given)
       and is_balanced(given))
   claim if succeeds { result.node is :chance(kept) and identical(kept, given) }
+  claim if are_distinct(given.map(each => each.label))
+      and events_agree(given)
+      and not none_is_negative(given) {
+    fails :negative_probability(_)
+  }
 
   refuse_repeats(events.map(event => event.label))
   figure_values = figures_of_events(events)

@@ -28,6 +28,21 @@ pub fn Tree.figures(self) -> List<Figure> {
 // probability negative, this fails with the `Refusal` that names the event.
 pub fn Tree.with_figure(take self, name: Str, value: Fraction) -> Tree
     fails NoSuchFigure | Refusal {
+  spec tree = old self
+
+  claim if tree.figure_values.value_of(name) is some(now) {
+    shift = value.value().minus(now)
+    if tree.allows_shift(name, shift) {
+      succeeds
+        and tree.shifts_to(result, name, shift)
+        and is_set(tree.figure_values, result.figure_values, name, value.value())
+    } else {
+      fails Refusal.negative_probability(_)
+    }
+  } else {
+    fails NoSuchFigure
+  }
+
   present = @figure_values.get(name) else fail NoSuchFigure { name }
   move = Move { name, value, shift: value.sub(present) }
   @moved(move)
@@ -38,36 +53,66 @@ type Move { name: Text, value: Fraction, shift: Fraction }
 
 // Only the nodes that have the figure somewhere below them are folded again.
 fn Tree.moved(take self, move: Move) -> Tree fails Refusal {
-  claim terminates
+  spec tree = old self
+  spec shift = move.shift.value()
 
+  claim terminates
+  claim if tree.allows_shift(move.name, shift) { succeeds } else { fails :negative_probability(_) }
+  claim if succeeds { move.turns(tree, result) }
+
+  proof figures_are_known(tree)
+  proof absent_figure_moves_nothing(tree, move.name)
+  proof if not tree.moves_with(move.name) { still_tree_stays(tree, move.name, shift) }
   if not @figure_values.has(move.name) { return self }
   match take @node {
     :end => panic("a leaf has no figures")
     :choice(choice) => {
+      spec before = choice.options
       var options = take choice.options
-      for edit option in options {
+      for at, edit option in options {
+        invariant options.size == before.size
+        invariant every i in at..before.size { identical(options[i], before[i]) }
+        invariant every i in 0..at {
+          move.turns_option(before[i], options[i]) and before[i].then.allows_shift(move.name, shift)
+        }
+
         move.apply(edit option.payoff, edit option.payoff_terms)
 
         // allow(deep-input): This goes only as deep as the tree, like the other walks.
         option.then = replace(edit option.then, Tree.end()).moved(move)
       }
 
+      proof moved_options_are_valid(move, tree.figure_values, before, options)
       Tree.choice(options)
     }
     :chance(listed) => {
+      spec before = listed
       var events = listed
-      for edit event in events {
+      for at, edit event in events {
+        invariant events.size == before.size
+        invariant every i in at..before.size { identical(events[i], before[i]) }
+        invariant every i in 0..at {
+          move.turns_event(before[i], events[i]) and before[i].then.allows_shift(move.name, shift)
+        }
+
         move.apply(edit event.probability, edit event.probability_terms)
         move.apply(edit event.payoff, edit event.payoff_terms)
         event.then = replace(edit event.then, Tree.end()).moved(move)
       }
 
+      proof moved_events_are_valid(move, tree.figure_values, before, events)
       Tree.chance(events)
     }
   }
 }
 
 fn Move.apply(self, edit present: Fraction, edit terms: Terms) {
+  claim present.value() == (old terms).shifted((old present).value(), @name, @shift.value())
+  claim @turns_terms(old terms, terms)
+
+  proof rational.identities(@shift.value())
+  proof rational.identities(present.value())
+
   multiple = terms.multiples.get(@name) else return
   present = present.add(multiple.mul(@shift))
   terms.figures.put(@name, @value)
@@ -123,6 +168,72 @@ fn refuse_unbalanced(events: [Event]) fails Refusal {
 }
 
 // The claims above are written in terms of these definitions, which are never compiled.
+
+// What a number that's `present` now comes to, once the figure has risen by `shift`.
+spec fn Terms.shifted(self, present: Rational, name: Str, shift: Rational) -> Rational {
+  present.plus(@multiple(name).times(shift))
+}
+
+// The shift makes no probability negative, anywhere in the tree.
+spec fn Tree.allows_shift(self, name: Str, shift: Rational) -> Bool {
+  match @node {
+    :end => true
+    :choice(choice) => every i in 0..choice.options.size {
+      choice.options[i].then.allows_shift(name, shift)
+    }
+    :chance(events) => every i in 0..events.size {
+      zero().at_most(events[i].probability_after(name, shift))
+        and events[i].then.allows_shift(name, shift)
+    }
+  }
+}
+
+spec fn Event.probability_after(self, name: Str, shift: Rational) -> Rational {
+  @probability_terms.shifted(@probability.value(), name, shift)
+}
+
+// In the changed tree, each number has moved by its multiple of the shift. The labels, their order
+// and the multiples of every figure are as they were.
+spec fn Tree.shifts_to(self, changed: Tree, name: Str, shift: Rational) -> Bool {
+  match (@node, changed.node) {
+    (:end, :end) => true
+    (:choice(before), :choice(after)) => after.options.size == before.options.size
+      and every i in 0..before.options.size {
+        before.options[i].shifts_to(after.options[i], name, shift)
+      }
+    (:chance(before), :chance(after)) => after.size == before.size
+      and every i in 0..before.size { before[i].shifts_to(after[i], name, shift) }
+    else => false
+  }
+}
+
+spec fn Option.shifts_to(self, changed: Option, name: Str, shift: Rational) -> Bool {
+  changed.label == @label
+    and changed.payoff.value() == @payoff_terms.shifted(@payoff.value(), name, shift)
+    and identical(changed.payoff_terms.multiples, @payoff_terms.multiples)
+    and @then.shifts_to(changed.then, name, shift)
+}
+
+spec fn Event.shifts_to(self, changed: Event, name: Str, shift: Rational) -> Bool {
+  changed.label == @label
+    and changed.probability.value() == @probability_after(name, shift)
+    and changed.payoff.value() == @payoff_terms.shifted(@payoff.value(), name, shift)
+    and identical(changed.probability_terms.multiples, @probability_terms.multiples)
+    and identical(changed.payoff_terms.multiples, @payoff_terms.multiples)
+    and @then.shifts_to(changed.then, name, shift)
+}
+
+// The same figures are there, and only this one's value has changed.
+spec fn is_set(before: NameMap, after: NameMap, name: Str, value: Rational) -> Bool {
+  every other: Text {
+    after.value_of(other)
+      == if other == name and before.value_of(other) is not none {
+        value
+      } else {
+        before.value_of(other)
+      }
+  }
+}
 
 // The map has just the figures that the node's branches use, and no setting can change the total of
 // the node's probabilities.

@@ -327,3 +327,15 @@ pub proof fn order_of_differences(x: Rational, y: Rational, common: Rational) {
   term_moves(common, x, common.minus(y))
   adding_keeps_order(common.minus(y), y, x)
 }
+
+// The laws of straight lines, each of which is a + b * x.
+
+pub proof fn lines_add(a: Rational, b: Rational, c: Rational, d: Rational, x: Rational) {
+  claim a.plus(b.times(x)).plus(c.plus(d.times(x))) == a.plus(c).plus(b.plus(d).times(x))
+
+  sums_regroup(a, b.times(x), c, d.times(x))
+  distributes(x, b, d)
+  commutes(x, b)
+  commutes(x, d)
+  commutes(x, b.plus(d))
+}
