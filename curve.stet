@@ -3,12 +3,21 @@
 // Everything here is in terms of the figure's shift, which is how far it is above its present
 // value.
 
+part proofs/curve
+
 import ./fraction { Fraction }
+import ./rational { Rational, zero }
 
 // A place that splits the shifts in two. No shift is on a cut, so each boundary has one owner.
 pub type Cut = bottom | just_below(Fraction) | just_above(Fraction) | top
 
 pub fn Cut.precedes(self, other: Cut) -> Bool {
+  claim if result { @is_no_later_than(other) } else { other.is_no_later_than(self) }
+  claim if result { self is not :top and other is not :bottom }
+
+  proof cuts_are_ordered(self, other)
+  proof cuts_are_ordered(other, self)
+
   match (self, other) {
     (:top, _) | (_, :bottom) => false
     (:bottom, _) | (_, :top) => true
@@ -18,6 +27,8 @@ pub fn Cut.precedes(self, other: Cut) -> Bool {
 }
 
 pub fn earlier(a: Cut, b: Cut) -> Cut {
+  claim every x: Rational { result.is_below(x) == (a.is_below(x) or b.is_below(x)) }
+
   if b.precedes(a) { b } else { a }
 }
 
@@ -25,6 +36,8 @@ pub fn earlier(a: Cut, b: Cut) -> Cut {
 pub data Span { from: Cut = :bottom, until: Cut = :top }
 
 pub fn Span.narrow_to(edit self, other: Span) {
+  claim every x: Rational { @has(x) == ((old self).has(x) and other.has(x)) }
+
   if @from.precedes(other.from) { @from = other.from }
   if other.until.precedes(@until) { @until = other.until }
 }
@@ -32,24 +45,67 @@ pub fn Span.narrow_to(edit self, other: Span) {
 // A number that's `present` now, and rises by `slope` for each unit of shift.
 pub data Line { present: Fraction, slope: Fraction }
 
-pub fn Line.at(self, shift: Fraction) -> Fraction { @present.add(@slope.mul(shift)) }
+pub fn Line.at(self, shift: Fraction) -> Fraction {
+  claim result.value() == @value_at(shift.value())
+
+  @present.add(@slope.mul(shift))
+}
 
 pub fn Line.add(self, other: Line) -> Line {
+  claim every x: Rational { result.value_at(x) == @value_at(x).plus(other.value_at(x)) } by {
+    rational.lines_add(
+      @present.value(),
+      @slope.value(),
+      other.present.value(),
+      other.slope.value(),
+      x,
+    )
+  }
+
   Line { present: @present.add(other.present), slope: @slope.add(other.slope) }
 }
 
 pub fn Line.sub(self, other: Line) -> Line {
+  claim every x: Rational { result.value_at(x) == @value_at(x).minus(other.value_at(x)) } by {
+    rational.lines_subtract(
+      @present.value(),
+      @slope.value(),
+      other.present.value(),
+      other.slope.value(),
+      x,
+    )
+  }
+
   Line { present: @present.sub(other.present), slope: @slope.sub(other.slope) }
 }
 
 pub fn Line.mul(self, factor: Fraction) -> Line {
+  claim every x: Rational { result.value_at(x) == @value_at(x).times(factor.value()) } by {
+    rational.line_scales(@present.value(), @slope.value(), factor.value(), x)
+  }
+
   Line { present: @present.mul(factor), slope: @slope.mul(factor) }
 }
 
 // Returns the shifts at which the line is 0 or more.
 pub fn Line.where_not_negative(self) -> Span {
+  claim every x: Rational { result.has(x) == zero().at_most(@value_at(x)) }
+
+  proof level_line_stays(self)
+
   root = @present.neg().div(@slope) else {
     return if @present.sign() < 0 { Span { from: :top } } else { Span {} }
+  }
+
+  prove every x: Rational {
+    zero().at_most(@value_at(x))
+      == if zero().less_than(@slope.value()) {
+        root.value().at_most(x)
+      } else {
+        x.at_most(root.value())
+      }
+  } by {
+    rational.sign_of_line(@present.value(), @slope.value(), root.value(), x)
   }
 
   if @slope.sign() > 0 {
@@ -60,6 +116,14 @@ pub fn Line.where_not_negative(self) -> Span {
 }
 
 pub fn Line.is_zero_throughout(self, span: Span) -> Bool {
+  claim every x: Rational {
+    if result and span.has(x) { @value_at(x) == zero() }
+  } by {
+    if span.from is :just_below(low) { rational.order_is_total(low.value(), x) }
+  }
+
+  proof level_line_stays(self)
+
   if (span.from, span.until) is (:just_below(low), :just_above(high)) and low.compare(high) == 0 {
     return @at(low).is_zero()
   }
@@ -75,6 +139,8 @@ pub type Picks = empty | one(Pick) | both(Frozen<Picks>, Frozen<Picks>)
 pub data Pick { at: Size, then: Frozen<Picks> }
 
 pub fn Picks.list(self) -> List<Pick> {
+  claim identical(result, @listed())
+
   match self {
     :empty => []
     :one(pick) => [pick]
@@ -90,27 +156,69 @@ pub type Curve = List<Piece>
 
 // A worth that never moves, with nothing to pick.
 pub fn flat(worth: Fraction) -> Curve {
+  claim is_whole(result)
+  claim every x: Rational {
+    worth_at(result, x) == worth.value() and picks_at(result, x).size == 0
+  }
+
   line = Line { present: worth, slope: Fraction.whole(0) }
+  proof level_line_stays(line)
   [Piece { until: :top, worth: line, picks: Frozen.of(Picks.empty) }]
 }
 
 // A curve as it looks from before the branch that leads to it, which is at `at` in its node.
 pub fn through_branch(curve: [Piece], at: Size, payoff: Line) -> Curve {
-  curve.map(piece => Piece {
-    until: piece.until,
-    worth: payoff.add(piece.worth),
-    picks: Frozen.of(Picks.one(Pick { at, then: piece.picks })),
-  })
+  proved require is_whole(curve)
+  claim is_whole(result) by { same_cuts_are_whole(curve, result) }
+  claim every x: Rational {
+    worth_at(result, x) == payoff.value_at(x).plus(worth_at(curve, x))
+      and picks_at(result, x).size == 1
+      and picks_at(result, x)[0].at == at
+      and identical(picks_at(result, x)[0].then.listed(), picks_at(curve, x))
+  } by {
+    same_cuts_have_the_same_place(curve, result, x)
+  }
+
+  var pieces = Curve()
+  for done, piece in curve {
+    invariant pieces.size == done
+    invariant every i in 0..done { curve[i].goes_through(pieces[i], at, payoff) }
+
+    picks = Frozen.of(Picks.one(Pick { at, then: piece.picks }))
+    pieces.push(Piece { until: piece.until, worth: payoff.add(piece.worth), picks })
+  }
+
+  pieces
 }
 
 pub fn weighted(curve: [Piece], probability: Fraction) -> Curve {
-  curve.map(piece => Piece { ..piece, worth: piece.worth.mul(probability) })
+  proved require is_whole(curve)
+  claim is_whole(result) by { same_cuts_are_whole(curve, result) }
+  claim every x: Rational {
+    worth_at(result, x) == worth_at(curve, x).times(probability.value())
+      and identical(picks_at(result, x), picks_at(curve, x))
+  } by {
+    same_cuts_have_the_same_place(curve, result, x)
+  }
+
+  var pieces = Curve()
+  for done, piece in curve {
+    invariant pieces.size == done
+    invariant every i in 0..done { curve[i].is_weighted_to(pieces[i], probability.value()) }
+
+    pieces.push(Piece { ..piece, worth: piece.worth.mul(probability) })
+  }
+
+  pieces
 }
 
 // At each shift, this takes the highest curve, or the first of those that tie. Halving the list
 // means that a piece is only merged a few times, however many curves there are.
 pub fn highest(curves: [Curve]) -> Curve {
   require not curves.is_empty()
+  proved require every each in curves { is_whole(each) }
+  claim is_whole(result)
+  claim every x: Rational { is_alike_at(result, curves[first_highest(curves, x)], x) }
 
   if curves.size == 1 { return curves[0] }
   half = curves.size / 2
@@ -118,9 +226,23 @@ pub fn highest(curves: [Curve]) -> Curve {
 }
 
 fn higher(first: [Piece], second: [Piece]) -> Curve {
+  proved require is_whole(first), is_whole(second)
+  claim is_whole(result)
+  claim every x: Rational { is_higher_at(result, first, second, x) }
+
   var merged = Curve(), i: Size = 0, j: Size = 0
   var from = Cut.bottom, previous: Source? = none
   while i < first.size and j < second.size {
+    invariant i <= first.size and j <= second.size and ends_at(merged, from)
+    invariant previous is none
+      or (merged.size > 0
+        and previous is some(last)
+        and last.is_like(merged[merged.size - 1], first, second))
+    invariant every x: Rational { is_higher_so_far(merged, from, first, i, second, j, x) }
+
+    spec before = merged
+    spec old_i = i
+    spec old_j = j
     lead = first[i].worth.sub(second[j].worth).where_not_negative()
     (source, change) = if from.precedes(lead.from) {
       (Source.second(j), lead.from)
@@ -142,6 +264,13 @@ fn higher(first: [Piece], second: [Piece]) -> Curve {
 
     if not until.precedes(first[i].until) { i += 1 }
     if not until.precedes(second[j].until) { j += 1 }
+    prove every x: Rational { is_higher_so_far(merged, until, first, i, second, j, x) } by {
+      rational.sign_of_difference(first[old_i].worth.value_at(x), second[old_j].worth.value_at(x))
+      cursor_moves(first, old_i, i, from, until, x)
+      cursor_moves(second, old_j, j, from, until, x)
+      curve_grows(before, merged, from, until, x)
+    }
+
     from = until
     previous = source
   }
@@ -155,15 +284,39 @@ type Source = first(Size) | second(Size)
 // At each shift, this adds up the curves, and joins their picks in order.
 pub fn total(curves: [Curve]) -> Curve {
   require not curves.is_empty()
+  proved require every each in curves { is_whole(each) }
+  claim is_whole(result)
+  claim every x: Rational { is_total_at(result, curves, x) }
+
+  prove every x: Rational { curves.size > 1 or is_total_at(curves[0], curves, x) } by {
+    rational.identities(worth_at(curves[0], x))
+  }
 
   if curves.size == 1 { return curves[0] }
   half = curves.size / 2
-  sum(total(curves[..half]), total(curves[half..]))
+  (first, second) = (total(curves[..half]), total(curves[half..]))
+  merged = sum(first, second)
+  prove every x: Rational { is_total_at(merged, curves, x) } by {
+    halves_make_the_total(curves, half, first, second, merged, x)
+  }
+
+  merged
 }
 
 fn sum(first: [Piece], second: [Piece]) -> Curve {
+  proved require is_whole(first), is_whole(second)
+  claim is_whole(result)
+  claim every x: Rational { is_sum_at(result, first, second, x) }
+
   var merged = Curve(), i: Size = 0, j: Size = 0
+  spec var from = Cut.bottom
   while i < first.size and j < second.size {
+    invariant i <= first.size and j <= second.size and ends_at(merged, from)
+    invariant every x: Rational { is_sum_so_far(merged, from, first, i, second, j, x) }
+
+    spec before = merged
+    spec old_i = i
+    spec old_j = j
     until = earlier(first[i].until, second[j].until)
     merged.push(Piece {
       until,
@@ -173,7 +326,108 @@ fn sum(first: [Piece], second: [Piece]) -> Curve {
 
     if not until.precedes(first[i].until) { i += 1 }
     if not until.precedes(second[j].until) { j += 1 }
+    prove every x: Rational { is_sum_so_far(merged, until, first, i, second, j, x) } by {
+      cursor_moves(first, old_i, i, from, until, x)
+      cursor_moves(second, old_j, j, from, until, x)
+      curve_grows(before, merged, from, until, x)
+    }
+
+    spec from = until
   }
 
   merged
+}
+
+// The claims above are written in terms of these definitions, which are never compiled.
+
+pub spec fn Cut.is_below(self, x: Rational) -> Bool {
+  match self {
+    :bottom => true
+    :just_below(shift) => shift.value().at_most(x)
+    :just_above(shift) => shift.value().less_than(x)
+    :top => false
+  }
+}
+
+pub spec fn Cut.is_no_later_than(self, other: Cut) -> Bool {
+  every x: Rational {
+    if other.is_below(x) { @is_below(x) }
+  }
+}
+
+pub spec fn Span.has(self, x: Rational) -> Bool { @from.is_below(x) and not @until.is_below(x) }
+
+pub spec fn Line.value_at(self, x: Rational) -> Rational {
+  @present.value().plus(@slope.value().times(x))
+}
+
+pub spec fn Picks.listed(self) -> [Pick] {
+  match self {
+    :empty => []
+    :one(pick) => [pick]
+    :both(first, second) => first.listed() + second.listed()
+  }
+}
+
+// The pieces are in order, and no shift is past the last one.
+pub spec fn is_whole(curve: [Piece]) -> Bool {
+  curve.size > 0 and every x: Rational {
+    is_ordered_at(curve, x) and not curve[curve.size - 1].until.is_below(x)
+  }
+}
+
+pub spec fn is_ordered_at(curve: [Piece], x: Rational) -> Bool {
+  every j in 0..curve.size {
+    every i in 0..j {
+      if curve[j].until.is_below(x) { curve[i].until.is_below(x) }
+    }
+  }
+}
+
+// The position of the piece that has the shift.
+pub spec fn place_of(curve: [Piece], x: Rational) -> Int? {
+  curve.find_where(each => not each.until.is_below(x))
+}
+
+pub spec fn worth_at(curve: [Piece], x: Rational) -> Rational {
+  at = place_of(curve, x) else return zero()
+  curve[at].worth.value_at(x)
+}
+
+pub spec fn picks_at(curve: [Piece], x: Rational) -> [Pick] {
+  at = place_of(curve, x) else return []
+  curve[at].picks.listed()
+}
+
+pub spec fn is_alike_at(a: [Piece], b: [Piece], x: Rational) -> Bool {
+  worth_at(a, x) == worth_at(b, x) and identical(picks_at(a, x), picks_at(b, x))
+}
+
+// The position of the first curve that none is above.
+pub spec fn first_highest(curves: [Curve], x: Rational) -> Int {
+  require curves.size > 0
+  decreases curves.size
+  claim 0 <= result < curves.size
+
+  if curves.size == 1 { return 0 }
+  half = curves.size / 2
+  (a, b) = (first_highest(curves[..half], x), half + first_highest(curves[half..], x))
+  if worth_at(curves[b], x).at_most(worth_at(curves[a], x)) { a } else { b }
+}
+
+// If each of the curves has one pick, the total has them all, in order.
+pub spec fn is_total_at(whole: [Piece], curves: [Curve], x: Rational) -> Bool {
+  worth_at(whole, x) == total_worth(curves, x)
+    and if every each in curves { picks_at(each, x).size == 1 } {
+      picks_at(whole, x).size == curves.size and every i in 0..curves.size {
+        identical(picks_at(whole, x)[i], picks_at(curves[i], x)[0])
+      }
+    } else {
+      true
+    }
+}
+
+pub spec fn total_worth(curves: [Curve], x: Rational) -> Rational {
+  last = curves.last() else return zero()
+  total_worth(curves[..curves.size - 1], x).plus(worth_at(last, x))
 }

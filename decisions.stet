@@ -17,8 +17,9 @@ part proofs/leeway
 part proofs/break_even
 part proofs/break_evens
 part proofs/figures
+part proofs/ranges
 
-import ./curve { Curve, Cut, Picks, Span }
+import ./curve { Curve, Cut, Pick, Picks, Piece, Span }
 import ./fraction
 import ./name_map { NameMap }
 import ./rational { one, zero }

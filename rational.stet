@@ -339,3 +339,53 @@ pub proof fn lines_add(a: Rational, b: Rational, c: Rational, d: Rational, x: Ra
   commutes(x, d)
   commutes(x, b.plus(d))
 }
+
+pub proof fn lines_subtract(a: Rational, b: Rational, c: Rational, d: Rational, x: Rational) {
+  claim a.plus(b.times(x)).minus(c.plus(d.times(x))) == a.minus(c).plus(b.minus(d).times(x))
+
+  lines_add(a.minus(c), b.minus(d), c, d, x)
+  subtraction_undoes_addition(a, c)
+  subtraction_undoes_addition(b, d)
+  subtraction_undoes_addition(a.minus(c).plus(b.minus(d).times(x)), c.plus(d.times(x)))
+}
+
+pub proof fn line_scales(a: Rational, b: Rational, factor: Rational, x: Rational) {
+  claim a.plus(b.times(x)).times(factor) == a.times(factor).plus(b.times(factor).times(x))
+
+  commutes(a.plus(b.times(x)), factor)
+  distributes(factor, a, b.times(x))
+  commutes(factor, a)
+  commutes(factor, b)
+  product_associates(factor, b, x)
+}
+
+pub proof fn sign_of_line(a: Rational, b: Rational, root: Rational, x: Rational) {
+  require b != zero(), root.times(b) == a.negated()
+  claim zero().at_most(a.plus(b.times(x)))
+    == if zero().less_than(b) { root.at_most(x) } else { x.at_most(root) }
+
+  commutes(root, b)
+  commutes(a, a.negated())
+  negation_cancels(a)
+  prove a.plus(b.times(root)) == zero()
+  adding_keeps_order(a, b.times(root), b.times(x))
+  if zero().less_than(b) {
+    weighting_keeps_order(b, root, x)
+  } else {
+    order_is_total(b, zero())
+    negative_weight_reverses_order(b, root, x)
+  }
+}
+
+proof fn negative_weight_reverses_order(weight: Rational, y: Rational, z: Rational) {
+  require weight.less_than(zero())
+  claim weight.times(y).at_most(weight.times(z)) == z.at_most(y)
+
+  order_of_ratios(
+    weight.top * y.top,
+    weight.bottom * y.bottom,
+    weight.top * z.top,
+    weight.bottom * z.bottom,
+  )
+  scaling_keeps_order(z.top * y.bottom, y.top * z.bottom, -weight.top * weight.bottom)
+}

@@ -65,22 +65,6 @@ spec fn Move.turns_event(self, before: Event, after: Event) -> Bool {
     and @sets(before.then.figure_values, after.then.figure_values)
 }
 
-// Some number in the tree has a multiple of the figure that isn't 0.
-spec fn Tree.moves_with(self, name: Str) -> Bool {
-  match @node {
-    :end => false
-    :choice(choice) => any i in 0..choice.options.size {
-      choice.options[i].payoff_terms.multiple(name) != zero()
-        or choice.options[i].then.moves_with(name)
-    }
-    :chance(events) => any i in 0..events.size {
-      events[i].probability_terms.multiple(name) != zero()
-        or events[i].payoff_terms.multiple(name) != zero()
-        or events[i].then.moves_with(name)
-    }
-  }
-}
-
 proof fn absent_figure_moves_nothing(tree: Tree, name: Str) {
   claim if tree.figure_values.value_of(name) is none { not tree.moves_with(name) }
 
