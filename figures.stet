@@ -18,7 +18,7 @@ pub fn Tree.figures(self) -> List<Figure> {
     }
   }
 
-  claim every i in 1..result.size { result[i - 1].name <= result[i].name }
+  claim every i in 1..result.size { result[i - 1].name < result[i].name }
 
   entries = @figure_values.entries().sorted_by(entry => entry.name)
   entries.map(entry => Figure { name: entry.name, value: entry.number })
