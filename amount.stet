@@ -81,7 +81,6 @@ pub fn Amount.neg(self) -> Amount {
   }
 
   prove every x: Rational { x.times(rational.ratio(-1, 1)) == x.negated() } by {
-    rational.negation_of_ratio(1, 1)
     rational.product_of_negation(x, one())
     rational.identities(x)
   }
@@ -151,13 +150,6 @@ fn with_figures(known: NameMap, more: NameMap) -> NameMap fails Refusal {
 
 fn add_multiples(a: NameMap, b: NameMap) -> NameMap {
   claim is_sum(result, a, b)
-
-  prove every name: Text {
-    multiple_of(a, name).plus(multiple_of(b, name))
-      == multiple_of(b, name).plus(multiple_of(a, name))
-  } by {
-    rational.commutes(multiple_of(a, name), multiple_of(b, name))
-  }
 
   if a.size() < b.size() { with_multiples(b, a) } else { with_multiples(a, b) }
 }

@@ -16,7 +16,6 @@ pub fn Cut.precedes(self, other: Cut) -> Bool {
   claim if result { self is not :top and other is not :bottom }
 
   proof cuts_are_ordered(self, other)
-  proof cuts_are_ordered(other, self)
 
   match (self, other) {
     (:top, _) | (_, :bottom) => false
@@ -311,7 +310,6 @@ fn sum(first: [Piece], second: [Piece]) -> Curve {
   var merged = Curve(), i: Size = 0, j: Size = 0
   spec var from = Cut.bottom
   while i < first.size and j < second.size {
-    invariant i <= first.size and j <= second.size and ends_at(merged, from)
     invariant every x: Rational { is_sum_so_far(merged, from, first, i, second, j, x) }
 
     spec before = merged

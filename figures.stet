@@ -60,7 +60,6 @@ fn Tree.moved(take self, move: Move) -> Tree fails Refusal {
   claim if tree.allows_shift(move.name, shift) { succeeds } else { fails :negative_probability(_) }
   claim if succeeds { move.turns(tree, result) }
 
-  proof figures_are_known(tree)
   proof absent_figure_moves_nothing(tree, move.name)
   proof if not tree.moves_with(move.name) { still_tree_stays(tree, move.name, shift) }
   if not @figure_values.has(move.name) { return self }
@@ -70,8 +69,7 @@ fn Tree.moved(take self, move: Move) -> Tree fails Refusal {
       spec before = choice.options
       var options = take choice.options
       for at, edit option in options {
-        invariant options.size == before.size
-        invariant every i in at..before.size { identical(options[i], before[i]) }
+        // The options so far have moved, and nothing after them has been refused.
         invariant every i in 0..at {
           move.turns_option(before[i], options[i]) and before[i].then.allows_shift(move.name, shift)
         }
@@ -89,8 +87,6 @@ fn Tree.moved(take self, move: Move) -> Tree fails Refusal {
       spec before = listed
       var events = listed
       for at, edit event in events {
-        invariant events.size == before.size
-        invariant every i in at..before.size { identical(events[i], before[i]) }
         invariant every i in 0..at {
           move.turns_event(before[i], events[i]) and before[i].then.allows_shift(move.name, shift)
         }

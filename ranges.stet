@@ -15,9 +15,6 @@ pub data End { value: Fraction, is_included: Bool, expected_payoff: Fraction }
 pub fn Range.has(self, value: Fraction) -> Bool {
   claim result == @holds(value.value())
 
-  proof if @low is some(low) { rational.order_is_total(low.value.value(), value.value()) }
-  proof if @high is some(high) { rational.order_is_total(high.value.value(), value.value()) }
-
   if @low is some(low) and not low.admits(value.compare(low.value)) { return false }
   if @high is some(high) { high.admits(high.value.compare(value)) } else { true }
 }
@@ -83,19 +80,10 @@ pub fn Tree.ranges(self, name: Str) -> List<Range> fails NoSuchFigure | Compound
 
   pieces = @curve(name)
   var ranges = List<Range>(), from = copy allowed.from
+  spec sweep = Sweep { tree: self, name, present: present.value(), allowed, pieces }
   for at, piece in pieces {
-    invariant every value: Rational {
-      @is_ranged_so_far(
-        ranges,
-        name,
-        value,
-        value.minus(present.value()),
-        allowed,
-        from,
-        pieces,
-        at,
-      )
-    }
+    // The ranges so far are right, and cover the allowed values that come before `from`.
+    invariant every value: Rational { sweep.has_reached(at, from, ranges, value) }
 
     span = Span { from: copy from, until: curve.earlier(piece.until, allowed.until) }
     spec before = ranges
@@ -104,31 +92,8 @@ pub fn Tree.ranges(self, name: Str) -> List<Range> fails NoSuchFigure | Compound
       from = copy span.until
     }
 
-    prove every value: Rational {
-      @is_ranged_so_far(
-        ranges,
-        name,
-        value,
-        value.minus(present.value()),
-        allowed,
-        from,
-        pieces,
-        at + 1,
-      )
-    } by {
-      one_more_piece(
-        self,
-        name,
-        present.value(),
-        allowed,
-        span,
-        from,
-        pieces,
-        at,
-        before,
-        ranges,
-        value,
-      )
+    prove every value: Rational { sweep.has_reached(at + 1, from, ranges, value) } by {
+      one_more_piece(sweep, at, span, from, before, ranges, value)
     }
   }
 
@@ -289,6 +254,8 @@ fn Tree.curve(self, name: Str) -> Curve {
   if @figure_values.has(name) {
     for at, branch in @branches() {
       invariant later.size == at
+
+      // Each curve so far has its subtree's worth and picks at every shift.
       invariant every i in 0..at { @limbs()[i].then.is_traced_by(later[i], name) }
 
       // allow(may-not-terminate): Each call is on a subtree of this one.
@@ -316,7 +283,6 @@ fn Tree.fold_curves(self, name: Str, later: [Curve]) -> Curve {
     :end => panic("a leaf has no figures")
     :choice(choice) => {
       for at, option in choice.options {
-        invariant curves.size == at
         invariant every i in 0..at {
           curve.is_whole(curves[i]) and choice.options[i].is_traced_by(curves[i], i, name)
         }
@@ -335,6 +301,8 @@ fn Tree.fold_curves(self, name: Str, later: [Curve]) -> Curve {
     :chance(events) => {
       for at, event in events {
         invariant curves.size == at
+
+        // Each curve so far has its event's share of the worth at every shift.
         invariant every i in 0..at {
           curve.is_whole(curves[i]) and events[i].is_traced_by(curves[i], i, name)
         }

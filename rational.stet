@@ -335,9 +335,6 @@ pub proof fn lines_add(a: Rational, b: Rational, c: Rational, d: Rational, x: Ra
 
   sums_regroup(a, b.times(x), c, d.times(x))
   distributes(x, b, d)
-  commutes(x, b)
-  commutes(x, d)
-  commutes(x, b.plus(d))
 }
 
 pub proof fn lines_subtract(a: Rational, b: Rational, c: Rational, d: Rational, x: Rational) {
@@ -346,16 +343,12 @@ pub proof fn lines_subtract(a: Rational, b: Rational, c: Rational, d: Rational, 
   lines_add(a.minus(c), b.minus(d), c, d, x)
   subtraction_undoes_addition(a, c)
   subtraction_undoes_addition(b, d)
-  subtraction_undoes_addition(a.minus(c).plus(b.minus(d).times(x)), c.plus(d.times(x)))
 }
 
 pub proof fn line_scales(a: Rational, b: Rational, factor: Rational, x: Rational) {
   claim a.plus(b.times(x)).times(factor) == a.times(factor).plus(b.times(factor).times(x))
 
-  commutes(a.plus(b.times(x)), factor)
   distributes(factor, a, b.times(x))
-  commutes(factor, a)
-  commutes(factor, b)
   product_associates(factor, b, x)
 }
 
@@ -364,15 +357,11 @@ pub proof fn sign_of_line(a: Rational, b: Rational, root: Rational, x: Rational)
   claim zero().at_most(a.plus(b.times(x)))
     == if zero().less_than(b) { root.at_most(x) } else { x.at_most(root) }
 
-  commutes(root, b)
-  commutes(a, a.negated())
   negation_cancels(a)
-  prove a.plus(b.times(root)) == zero()
   adding_keeps_order(a, b.times(root), b.times(x))
   if zero().less_than(b) {
     weighting_keeps_order(b, root, x)
   } else {
-    order_is_total(b, zero())
     negative_weight_reverses_order(b, root, x)
   }
 }

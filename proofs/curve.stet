@@ -17,9 +17,7 @@ proof fn cuts_are_ordered(a: Cut, b: Cut) {
     prove every x: Rational {
       if b.is_below(x) { a.is_below(x) }
     } by {
-      rational.order_is_total(x, low.value())
       rational.order_is_total(x, high.value())
-      rational.order_is_transitive(high.value(), x, low.value())
     }
   }
 }
@@ -56,10 +54,6 @@ spec fn Piece.is_weighted_to(self, outer: Piece, weight: Rational) -> Bool {
 proof fn same_cuts_are_whole(a: [Piece], b: [Piece]) {
   require is_whole(a), b.size == a.size, every i in 0..a.size { identical(b[i].until, a[i].until) }
   claim is_whole(b)
-
-  prove every x: Rational { is_ordered_at(b, x) and not b[b.size - 1].until.is_below(x) } by {
-    prove is_ordered_at(a, x) and not a[a.size - 1].until.is_below(x)
-  }
 }
 
 proof fn same_cuts_have_the_same_place(a: [Piece], b: [Piece], x: Rational) {
@@ -178,7 +172,6 @@ proof fn total_worth_splits(curves: [Curve], at: Int, x: Rational) {
   decreases curves.size
   claim total_worth(curves, x) == total_worth(curves[..at], x).plus(total_worth(curves[at..], x))
 
-  rational.identities(total_worth(curves, x))
   if at == curves.size { return }
   last = curves.size - 1
   total_worth_splits(curves[..last], at, x)
@@ -199,7 +192,6 @@ pub proof fn none_is_above_the_first_highest(curves: [Curve], x: Rational) {
     worth_at(curves[best], x).passes(worth_at(curves[i], x), i >= best)
   }
 
-  rational.order_is_total(worth_at(curves[0], x), worth_at(curves[0], x))
   if curves.size == 1 { return }
   half = curves.size / 2
   none_is_above_the_first_highest(curves[..half], x)
@@ -210,17 +202,6 @@ pub proof fn none_is_above_the_first_highest(curves: [Curve], x: Rational) {
     worth_at(curves[best], x).passes(worth_at(curves[i], x), i >= best)
   } by {
     worth = worth_at(curves[i], x)
-    rational.order_is_total(worth, a)
-    rational.order_is_total(worth, b)
-    if i < half {
-      prove a.passes(worth_at(curves[..half][i], x), i >= first_highest(curves[..half], x))
-      rational.order_is_transitive(b, worth, a)
-    } else {
-      prove b.passes(
-        worth_at(curves[half..][i - half], x),
-        i - half >= first_highest(curves[half..], x),
-      )
-      rational.order_is_transitive(worth, b, a)
-    }
+    if i < half { rational.order_is_transitive(b, worth, a) }
   }
 }

@@ -235,14 +235,6 @@ proof fn limbs_decide(tree: Tree, name: Str) {
           true
         })
   }
-
-  if tree.node is :choice(choice) {
-    prove every i in 0..limbs.size { identical(limbs[i].then, choice.options[i].then) }
-  }
-
-  if tree.node is :chance(events) {
-    prove every i in 0..limbs.size { identical(limbs[i].then, events[i].then) }
-  }
 }
 
 // How the curves of a node's branches make its own.
@@ -269,10 +261,8 @@ proof fn one_shift_has_a_share(event: Event, changed: Event, name: Str, x: Ratio
     still_tree_folds_alike(event.then, changed.then, name, x)
     prove changed.worth() == event.worth()
   } else {
-    prove changed.probability.value() == event.probability.value()
     rational.identities(event.worth())
     rational.identities(changed.worth())
-    rational.commutes(changed.worth(), event.probability.value())
   }
 }
 
@@ -376,7 +366,6 @@ proof fn ends_are_shifted(cut: Cut, present: Rational, value: Rational) {
   rational.commutes(present, shift.value())
   rational.term_moves(value, present, shift.value())
   rational.subtraction_undoes_addition(value, present)
-  rational.subtraction_undoes_addition(shift.value(), present)
 }
 
 spec fn Tree.is_range_of(
@@ -393,64 +382,54 @@ spec fn Tree.is_range_of(
     and @is_planned_by(range.plan, piece.picks.listed(), name, span)
 }
 
-// The ranges cover the allowed shifts that are before `from`, and the first `count` pieces have no
-// more.
-spec fn Tree.is_ranged_so_far(
-  self,
-  ranges: [Range],
-  name: Str,
-  value: Rational,
-  x: Rational,
-  allowed: Span,
-  from: Cut,
-  pieces: [Piece],
-  count: Int,
-) -> Bool {
-  0 <= count <= pieces.size
-    and (any range in ranges { range.holds(value) }) == (allowed.has(x) and not from.is_below(x))
+// What stays the same while the pieces are turned into ranges.
+spec data Sweep { tree: Tree, name: Text, present: Rational, allowed: Span, pieces: [Piece] }
+
+// The ranges cover the allowed shifts before `from`, which is where the first `count` pieces end.
+spec fn Sweep.has_reached(self, count: Int, from: Cut, ranges: [Range], value: Rational) -> Bool {
+  x = value.minus(@present)
+  0 <= count <= @pieces.size
+    and (any range in ranges { range.holds(value) }) == (@allowed.has(x) and not from.is_below(x))
     and from.is_below(x)
-      == (allowed.from.is_below(x)
-        and (count == 0 or pieces[count - 1].until.is_below(x) or allowed.until.is_below(x)))
+      == (@allowed.from.is_below(x)
+        and (count == 0 or @pieces[count - 1].until.is_below(x) or @allowed.until.is_below(x)))
     and is_in_one_at_most(ranges, value)
     and every range in ranges {
-      if range.holds(value) { @is_told_by(range, name, value, x) }
+      if range.holds(value) { @tree.is_told_by(range, @name, value, x) }
     }
 }
 
 proof fn one_more_piece(
-  tree: Tree,
-  name: Str,
-  present: Rational,
-  allowed: Span,
+  sweep: Sweep,
+  at: Int,
   span: Span,
   from: Cut,
-  pieces: [Piece],
-  at: Int,
   before: [Range],
   ranges: [Range],
   value: Rational,
 ) {
-  spec x = value.minus(present)
+  spec x = value.minus(sweep.present)
+  spec piece = sweep.pieces[at]
 
-  require 0 <= at < pieces.size, tree.is_traced_by(pieces, name)
-  require tree.is_ranged_so_far(before, name, value, x, allowed, span.from, pieces, at)
-  require span.until.is_below(x) == (pieces[at].until.is_below(x) or allowed.until.is_below(x))
+  require 0 <= at < sweep.pieces.size, sweep.tree.is_traced_by(sweep.pieces, sweep.name)
+  require sweep.has_reached(at, span.from, before, value)
+  require span.until.is_below(x) == (piece.until.is_below(x) or sweep.allowed.until.is_below(x))
   require from.is_below(x) == (span.from.is_below(x) and span.until.is_below(x))
   require if ranges.size == before.size {
     not span.has(x)
   } else {
     ranges.size == before.size + 1
-      and tree.is_range_of(ranges[before.size], pieces[at], name, span, value, x)
+      and sweep.tree.is_range_of(ranges[before.size], piece, sweep.name, span, value, x)
   }
 
   require every i in 0..before.size { identical(ranges[i], before[i]) }
 
-  claim tree.is_ranged_so_far(ranges, name, value, x, allowed, from, pieces, at + 1)
+  claim sweep.has_reached(at + 1, from, ranges, value)
 
-  prove curve.is_ordered_at(pieces, x)
+  prove curve.is_ordered_at(sweep.pieces, x)
   if span.has(x) {
-    prove curve.place_of(pieces, x) == at
-    prove tree.is_told_by(ranges[before.size], name, value, x)
+    prove curve.place_of(sweep.pieces, x) == at
+    prove sweep.tree.is_told_by(ranges[before.size], sweep.name, value, x)
   }
 }
 
