@@ -2,7 +2,8 @@
 
 A Stet package that folds a tree of choices and chance events into a best plan, its spread of
 outcomes, and the break-even points at which the plan would change. Payoffs and probabilities are
-exact fractions of any size, so a tie is really a tie.
+exact fractions of any size, so a tie is really a tie. They can also follow named figures, such as a
+price, and then you can ask over which ranges of a figure each plan wins.
 
 Add it to a program with `stet add PATH/TO/THIS/FOLDER local/decisions`.
 
@@ -34,6 +35,42 @@ the plan changes if repair > breaks pays -1250 or less
 
 demo/main.stet adds the option of testing first. Run it with `stet run demo/main.stet`.
 
+## Figures
+
+A break-even point moves one branch. If a number is on several branches, or is a probability, make it
+a figure. An `Amount` is a fixed amount plus exact multiples of figures, and `Option(…)` and `Event(…)`
+make branches from amounts. Those mix freely with branches that are written as above.
+
+```stet
+import local/decisions { Amount, Event, Fraction, Option, Tree }
+
+fn main() {
+  price = Amount.figure("price", Fraction.whole(900))
+  p = Amount.figure("p", Fraction(3, 5))
+  repair = Tree.chance([
+    Event("holds", p),
+    Event("breaks", Amount.whole(1).sub(p), Amount.whole(-100).sub(price)),
+  ])
+
+  tree = Tree.choice([Option("replace", price.neg()), Option("repair", Amount.whole(-400), repair)])
+  for range in tree.ranges("p") { Console.print("{range}") }
+
+  dearer = tree.with_figure("price", Fraction.whole(1100))
+  Console.print("at a price of 1100, expect {dearer.expected_payoff}")
+}
+```
+```text
+at least 0 and at most 1/2, expecting -900 at 0 and -900 at 1/2:
+  choose replace
+above 1/2 and at most 1, expecting -900 at 1/2 and -400 at 1:
+  choose repair
+at a price of 1100, expect -880
+```
+
+A name has one value throughout a tree, and a chance node has to total one whatever its figures'
+values. A figure has no ranges if it's in an event's probability and again in that event's payoff or
+anywhere after it, since its boundaries needn't be fractions. Everything else works on such a tree.
+
 ## Calls
 
 Build a tree from its leaves up. A branch's `payoff` is 0 unless you give one, a cost is a negative
@@ -48,7 +85,12 @@ payoff, and a branch with no `then` ends there. A *path* is the labels from the 
 | `tree.spread()` | Each total payoff once, from lowest to highest, with its probability. |
 | `tree.break_even(path)` | The `point` at which that payoff changes the plan, its `distance` and `direction`, and whether the point itself does. It's none if no amount would. |
 | `tree.break_evens()` | The same for every payoff that has one. |
-| `tree.with_payoff(path, amount)` | The tree with one payoff changed, to see which plan wins then. |
+| `tree.with_payoff(path, amount)` | The tree with one payoff changed to a fixed amount, to see which plan wins then. |
+| `tree.figures()` | Each figure's `name` and present `value`, in order of name. |
+| `tree.with_figure(name, value)` | The tree with that figure moved everywhere. It fails with `NoSuchFigure`, or with a `Refusal` if a probability would be negative. |
+| `tree.ranges(name)` | That figure's ranges, from lowest to highest. Each has a `plan`, a `low` and a `high`, and `has(value)`. An end is none, or has a `value`, `is_included` and an `expected_payoff`. It fails with `NoSuchFigure` or `CompoundedFigure`. |
+| `Amount.figure(name, value)`, `Amount.fixed(fraction)`, `Amount.whole(7)` | An amount, which has `add`, `sub`, `neg`, `mul(fraction)` and its `present` value. A sum fails with a `Refusal` if it would give one name two values. |
+| `Option(label, payoff, then)`, `Event(label, probability, payoff, then)` | A branch whose numbers are amounts. You can leave out `then`, and an event's `payoff`. |
 | `Fraction(3, 5)`, `Fraction.whole(7)`, `Fraction.parse("12.5%")` | A number. `parse` also reads `-0.75` and `3/4`. Fractions have `add`, `sub`, `mul`, `div`, `compare`, `to_fixed(places)` and `to_float()`. |
 
 ## Large trees
@@ -65,9 +107,16 @@ costs more:
 - A subtree that you use twice is copied, and counts twice. So 23 rounds, each with two events that both
   lead to the next round, are 17 million branches and take 6 GB.
 
+`ranges` takes under a tenth of a second for 1,000 options that each win somewhere, and about 3 seconds
+for 100,000, or for a shallow tree of a million branches with 1,000 ranges. Each range carries its whole
+plan, so many ranges with large plans cost more. A keep-or-sell tree of 3,650 days, with a range for
+each day, takes 16 seconds and 650 MB, and 3,000 events that each lead to a choice with a boundary of
+its own take 1.5 GB.
+
 ## What's proved
 
-These hold for every tree, in any call that returns.
+These hold for every tree, in any call that returns. In a tree with figures, a payoff or a probability
+is its whole present amount, however often the figures have been set.
 
 - The best plan fits the tree, its expected payoff is the one reported, and no other plan's is higher.
 - Ties go to the earlier option. At each choice that the plan can reach, every plan that takes an
@@ -80,17 +129,30 @@ These hold for every tree, in any call that returns.
 - The spread lists each total that the plan can pay once, from lowest to highest, with the combined
   probability of the outcomes that pay it.
 - The probabilities of the outcomes add up to exactly one, and so do those of the spread.
-- `with_payoff` changes the one payoff, and leaves every other payoff, label and probability, and
-  their order, as they were. All that's said here holds for the new tree too.
+- `with_payoff` changes the one payoff to a fixed amount, and leaves every other payoff, label and
+  probability, their figures and their order as they were. All that's said here holds for the new tree too.
 - Whatever amount you give `with_payoff`, a different plan wins exactly when the amount is past that
   payoff's break-even point, as `is_passed_by` tells it. That includes a tie at the point itself. If
   there's no point, no amount changes the plan. A point is its `distance` from the payoff, in its
   `direction`.
 - Every point in `break_evens` is right in that way, and no payoff that has one is left out.
 - `break_even` and `with_payoff` refuse a path exactly when it names no branch.
-- A chance node is accepted exactly when its probabilities total one, none is negative and its labels
-  differ. It then holds the events just as they were given. A choice is accepted exactly when it has
-  an option and its labels differ.
+- A chance node is accepted exactly when its probabilities total one, none is negative, its labels
+  differ, no name has two values in it, and each figure's multiples in its probabilities total zero. It
+  then holds the events just as they were given. A choice is accepted exactly when it has an option,
+  its labels differ and no name has two values in it.
+- Adding, subtracting, negating and multiplying amounts is exact, in their present values and in each
+  figure's multiple. A sum is refused exactly when it would give one name two values.
+- `figures` lists just the figures that the tree uses, once each, with their values, in order of name.
+- `with_figure` moves each payoff and probability by its multiple of the change, and leaves the labels,
+  their order, the multiples and the other figures' values as they were. It's refused exactly when the
+  tree has no such figure, or a probability would become negative. So no setting gives a chance node
+  whose probabilities are negative or don't total one. All that's said here holds for the new tree too.
+- Each value that a figure can be set to lies in exactly one of its ranges, and any other value lies in
+  none. Setting it to that value gives that range's plan, apart from events that are impossible there.
+  At an end that belongs to the range, it also gives that end's expected payoff.
+- `ranges` fails with `NoSuchFigure` exactly when the tree has no such figure, and with
+  `CompoundedFigure` exactly when it's in an event's probability and again in its payoff or after it.
 - Making fractions from integers, and adding, subtracting, multiplying, dividing and comparing them,
   is exact. That a common divisor really divides is checked on every call.
 
@@ -102,13 +164,23 @@ The proofs are about the numbers that fractions stand for, and rely on the claim
 - That fractions stay in lowest terms. `==` relies on that, on fractions and on the records that hold
   them, but `compare` doesn't.
 - That `break_evens` is in the tree's order, and lists no payoff twice.
-- Which reason a refusal gives, and which label, total or path it names.
+- That ranges run from lowest to highest, that none is empty, and that neighbors have different plans.
+- The expected payoff at an end that doesn't belong to its range, and what a range's plan says about an
+  event that's impossible throughout that range.
+- That `Option(…)` and `Event(…)` put each amount in its place.
+- Which reason a node's refusal gives, and which label, total, path or figure any refusal names.
 - All parsing and printing, `to_fixed` and `to_float`.
 - That a tree of a million branches can be analyzed, and so can one of 100,000 levels with a single
   outcome. With an outcome at every level, only `spread` is run at that depth (test/size.stet).
+- That 1,000 ranges are found within ten seconds, and that a tree of 100,000 levels with a new figure at
+  each can be built in 512 MB, set and asked for its ranges (test/figures_size.stet).
 - That the memory for `best_plan`, `spread`, `break_even` and `with_payoff` grows in proportion to the
   tree, while its fractions stay short (tests/memory.tests). The figures above were measured by hand.
 
 Plans, outcomes, spreads and break-even points are also compared on random trees with a model that
 tries every plan (tests/model.tests). Those trees have up to nine branches at a node, mixed fractions,
 frequent ties, and labels that are easy to confuse.
+
+Random trees with figures are compared with the same trees that have the numbers written in
+(tests/formulas.tests). That's done after each of a run of settings and replaced payoffs, and at and on
+both sides of every range's ends.
