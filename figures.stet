@@ -122,8 +122,8 @@ fn figures_of_options(options: [Option]) -> NameMap fails Refusal {
   for at, option in options {
     invariant lists_options(found, options[..at])
 
-    found = join_figures(found, option.payoff_terms.figures)
-    found = join_figures(found, option.then.figure_values)
+    add_figures(edit found, option.payoff_terms.figures)
+    add_figures(edit found, option.then.figure_values)
   }
 
   found
@@ -137,12 +137,20 @@ fn figures_of_events(events: [Event]) -> NameMap fails Refusal {
   for at, event in events {
     invariant lists_events(found, events[..at])
 
-    found = join_figures(found, event.probability_terms.figures)
-    found = join_figures(found, event.payoff_terms.figures)
-    found = join_figures(found, event.then.figure_values)
+    add_figures(edit found, event.probability_terms.figures)
+    add_figures(edit found, event.payoff_terms.figures)
+    add_figures(edit found, event.then.figure_values)
   }
 
   found
+}
+
+// Most branches have no figures, and then this costs next to nothing.
+inline fn add_figures(edit found: NameMap, more: NameMap) fails Refusal {
+  claim succeeds == agree(old found, more)
+  claim if succeeds { is_union(found, old found, more) }
+
+  if not more.is_empty() { found = join_figures(found, more) }
 }
 
 // If a figure's multiples didn't total zero, setting it would change the total probability.
@@ -155,7 +163,14 @@ fn refuse_unbalanced(events: [Event]) fails Refusal {
       multiple_of(totals, name) == total_multiple(events[..at], name)
     }
 
-    totals = add_multiples(totals, event.probability_terms.multiples)
+    prove every name: Text {
+      multiple_of(totals, name).plus(zero()) == multiple_of(totals, name)
+    } by {
+      rational.identities(multiple_of(totals, name))
+    }
+
+    multiples = event.probability_terms.multiples
+    if not multiples.is_empty() { totals = add_multiples(totals, multiples) }
   }
 
   for entry in totals.entries() {

@@ -25,6 +25,14 @@ pub fn NameMap.empty() -> NameMap {
   NameMap { root: none }
 }
 
+pub fn NameMap.is_empty(self) -> Bool {
+  claim if result {
+    every name: Text { @value_of(name) is none }
+  }
+
+  @root is none
+}
+
 pub fn NameMap.size(self) -> Size { @root?.size else 0 }
 
 pub fn NameMap.has(self, name: Str) -> Bool {
