@@ -1,23 +1,31 @@
 # Notes
 
 ## Open questions about the spec
-- **Is a figure in an amount if its multiple is 0, as in "0 times x" or "x - x"?** The ticket doesn't
-  say, so I chose what refuses least. The tree has the figure: it's listed, has one value, and can be
-  set. But it moves nothing there, so it's no reason to refuse the figure's ranges.
+- **Should a report's percentages total exactly 100?** The ticket doesn't say which way a chance is
+  rounded, and rule 3 says that the chances add up, so I made them. Three thirds read 33.4%, 33.3% and
+  33.3%, where rounding each to the nearest would total 99.9%. The price is that equal chances can
+  differ by one in the last place, and so can one chance in the outcomes and in the spread.
+- **What should a report do with a line break in a label?** Labels are printed as they're written, but
+  the ticket says that one line for each outcome must hold. So in a report, and nowhere else, a line
+  break (LF, CR or CR LF) is shown as a space.
 
 ## Rules that must always hold
 1. No other plan has a higher expected payoff than the one I'm given, and the payoff that I'm told
    is that plan's.
 2. When options tie, I'm given the one that I listed first.
-3. The chances of my plan's outcomes add up to exactly one.
+3. The chances of my plan's outcomes add up to exactly one. In a report, their percentages add up to
+   exactly 100.
 4. A chance node whose probabilities don't total one is refused. My probabilities are never rescaled.
 5. Short of a payoff's break-even point my plan stays the same, and past it a different plan wins.
-6. Nothing is rounded, and nothing overflows, however large or fine my numbers are.
+6. Nothing is rounded, except in text whose places I choose. Nothing overflows, however large or fine
+   my numbers are.
 7. Every value that a figure may take lies in exactly one of its ranges, and setting it to that value
    gives that range's plan, apart from events that have become impossible.
 8. A tree with figures gives the same plan, outcomes, spread and break-even points as that tree with
    the present numbers written in, however often I've set them.
 9. No setting of a figure gives a chance node whose probabilities are negative or don't total one.
+10. Every percentage in a report is less than one in its last place away from the exact chance.
+11. A report has one line for each outcome or total, in the order of the exact list.
 
 ## Other rules
 - A negative probability is refused, even if the total is one.
@@ -42,6 +50,12 @@
 - A payoff's break-even point moves that branch alone, and is given as its whole amount.
 - Replacing a payoff makes it a fixed amount. If that was a figure's last use, the tree no longer has
   the figure.
+- A report is the outcomes or the spread as text. No line is left out, however small its chance, two
+  totals that look alike once rounded keep their own lines, and no line break follows the last.
+- A chance that fits in a report's places is shown exactly. Of the others, those that are nearest to
+  the next percentage up are rounded up, as many as it takes to total 100, and the rest are rounded
+  down. Ties go to the earlier line.
+- A report's payoffs are each rounded to the nearest, with halves away from zero.
 
 ### Decided by the owner
 - An event may have probability 0, and is treated as something that never happens. The plan makes no
@@ -54,3 +68,5 @@
 - Labels are printed as they're written, with no quotes. So one with a line break can look like two
   steps of a plan, and one with " > " like two steps of a path. The `Plan` and `path` values are never
   ambiguous.
+- A figure whose multiple is 0, as in "0 times x" or "x - x", is listed and can be set. It moves nothing
+  there, so it's no reason to refuse the figure's ranges.
