@@ -248,4 +248,4 @@ fn parse_digits(text: Str) -> Integer? {
   (try Nat.parse_decimal(text, system.no_limit)).to_integer()
 }
 
-fn power_of_ten(exponent: Size) -> Integer { Integer.from_int(10).pow(exponent) }
+pub fn power_of_ten(exponent: Size) -> Integer { Integer.from_int(10).pow(exponent) }
