@@ -6,6 +6,7 @@ pub module
 part amount
 part plan
 part outcomes
+part report
 part what_if
 part figures
 part ranges
@@ -22,6 +23,7 @@ part proofs/ranges
 import ./curve { Curve, Cut, Pick, Picks, Piece, Span }
 import ./fraction
 import ./name_map { NameMap }
+import ./percent
 import ./rational { one, zero }
 
 pub type Rational = rational.Rational  // Only claims use this.

@@ -1,0 +1,108 @@
+import decisions { Fraction, Tree }
+import ./model
+import ./samples { event, number, option, priced_pump }
+
+test "the pump's outcomes are ready to paste" {
+  expect priced_pump().outcomes_text(1, 2) == """
+    45.0% for -450.00: test > sound > repair > holds
+    5.0% for -1850.00: test > sound > repair > breaks
+    50.0% for -950.00: test > worn > replace
+    """
+}
+
+test "the pump's spread is shown at its present price" {
+  expect priced_pump().spread_text(0, 0) == "5% for -1850\n50% for -950\n45% for -450"
+  expect priced_pump().with_figure("price", number("1300")).spread_text(0, 0)
+    == "40% for -1800\n60% for -400"
+}
+
+test "chances and payoffs that don't fit are rounded" {
+  tree = Tree.chance([event("win", "1/3", "200/3"), event("lose", "2/3", "-1/8")])
+  expect tree.spread_text(1, 2) == "66.7% for -0.13\n33.3% for 66.67"
+  expect tree.outcomes_text(0, 0) == "33% for 67: win\n67% for 0: lose"
+}
+
+test "a tiny chance keeps its line, and an impossible event has none" {
+  tree = Tree.chance([
+    event("fire", "1/8000", "-1000000"),
+    event("flood", "0", "-5"),
+    event("quiet", "7999/8000", "0"),
+  ])
+
+  expect tree.outcomes_text(4, 0) == "0.0125% for -1000000: fire\n99.9875% for 0: quiet"
+  expect tree.outcomes_text(1, 0) == "0.0% for -1000000: fire\n100.0% for 0: quiet"
+}
+
+test "totals that look alike keep their own lines" {
+  tree = Tree.chance([
+    event("a", "1/4", "1.002"),
+    event("b", "1/4", "1.001"),
+    event("c", "1/2", "1.002"),
+  ])
+
+  expect tree.spread_text(0, 2) == "25% for 1.00\n75% for 1.00"
+}
+
+test "a bare leaf has no path to show" {
+  expect Tree.end().outcomes_text(1, 2) == "100.0% for 0.00"
+  expect Tree.end().spread_text(1, 2) == "100.0% for 0.00"
+}
+
+test "a path with one empty label isn't an empty path" {
+  expect Tree.choice([option("", "1")]).outcomes_text(0, 0) == "100% for 1: "
+}
+
+test "three thirds total 100" {
+  tree = Tree.chance([event("a", "1/3", "3"), event("b", "1/3", "2"), event("c", "1/3", "1")])
+  expect tree.outcomes_text(1, 0) == "33.4% for 3: a\n33.3% for 2: b\n33.3% for 1: c"
+  expect tree.spread_text(1, 0) == "33.4% for 1\n33.3% for 2\n33.3% for 3"
+}
+
+test "a line break in a label is shown as a space" {
+  line_break = each("\n", "\r", "\r\n")
+  tree = Tree.choice([option("a{line_break}b", "1", Tree.choice([option("c{line_break}", "0")]))])
+  expect tree.outcomes_text(0, 0) == "100% for 1: a b > c "
+  expect tree.outcomes()[0].path[0] == "a{line_break}b"
+}
+
+// Checks a report against the model's endings, by reading its percentages back.
+fn check(text: Str, endings: [model.Ending], chance_places: Size, payoff_places: Size) {
+  lines = text.split('\n').list()
+  expect lines.size == endings.size
+
+  whole = 100 * 10.pow(chance_places)
+  var total = 0
+  for at, ending in endings {
+    (percentage, rest) = lines[at].cut('%')
+    payoff = Fraction(ending.payoff, model.parts).to_fixed(payoff_places)
+    path = if ending.path.is_empty() { "" } else { ": {ending.path.join(" > ")}" }
+    expect rest == " for {payoff}{path}"
+
+    units = percentage.replace(".", "").to_int() else panic("a percentage is a decimal")
+    expect percentage == Fraction(100 * units, whole).to_fixed(chance_places)
+    expect (units * model.certain - ending.chance * whole).abs() < model.certain
+    total += units
+  }
+
+  expect total == whole
+}
+
+type Places = Size where it <= 5
+
+test "a report shows the best plan's endings" (
+  seed: u64,
+  for_chances: Places,
+  for_payoffs: Places,
+) {
+  sketch = model.random_sketch(seed, each(model.Style.all))
+  endings = model.winner(sketch.candidates(), candidate => candidate.worth()).endings
+  tree = sketch.tree()
+  check(tree.outcomes_text(for_chances, for_payoffs), endings, for_chances, for_payoffs)
+
+  var chances = Map<Int, Int>()
+  for ending in endings { chances.get_or_insert(ending.payoff, 0) += ending.chance }
+  totals = chances.keys()
+    .sorted()
+    .map(payoff => model.Ending { path: [], payoff, chance: chances[payoff] })
+  check(tree.spread_text(for_chances, for_payoffs), totals, for_chances, for_payoffs)
+}
