@@ -34,9 +34,7 @@ fn main() {
   Console.print("{tree.best_plan()}")
 
   Console.print("\nHow it can end:")
-  for outcome in tree.outcomes() {
-    Console.print("{outcome.probability} for {outcome.payoff}: {outcome.path.join(" > ")}")
-  }
+  Console.print(tree.outcomes_text(chance_places: 1, payoff_places: 2))
 
   Console.print("\nBreak-even points:")
   for break_even in tree.break_evens() { Console.print("{break_even}") }
