@@ -23,6 +23,7 @@ fn deep(depth: Size) {
   check(plan.choice_after(path[1..]) == "go", "choice")
   check(tree.outcomes().map(outcome => outcome.path) == [path], "outcomes")
   check(tree.spread().map(share => share.payoff) == [Fraction.whole(1)], "spread")
+  check(tree.outcomes_text(0, 0) == "100% for 1: {path.join(" > ")}", "outcomes' text")
   check(tree.break_evens().size == 2, "count of break-even points")
   check(tree.break_even(path)?.point == Fraction.whole(0), "break-even point")
 
@@ -48,6 +49,27 @@ fn search(depth: Size) {
   // Without a limit, a spread that kept its paths would fill the machine's memory.
   spread = tasks.isolated(limits: tasks.Limits { memory: 512 << 20 }, () => tree.spread())
   check(spread.map(share => share.probability) == List.filled(depth, Fraction(1, depth)), "spread")
+  text = tasks.isolated(limits: tasks.Limits { memory: 512 << 20 }, () => tree.spread_text(1, 0))
+  check(text.lines().size == depth, "spread's text")
+}
+
+// The events are equally likely, and event n pays n.
+fn long_report() {
+  count = 100_000
+  start = Clock.monotonic()
+  tree = Tree.chance(List.filled_by(count, n => Event {
+    label: "{n}",
+    probability: Fraction(1, count),
+    payoff: Fraction.whole(n),
+  }))
+
+  text = tree.spread_text(3, 0)
+  check(Clock.monotonic() - start < 10s, "time")
+  check(text == List.filled_by(count, n => "0.001% for {n}").join("\n"), "spread's text")
+
+  // With a place less, no chance fits, and they all tie for being rounded up.
+  lines = List.filled_by(count, n => "0.0{if n < count / 10 { 1 } else { 0 }}% for {n}: {n}")
+  check(tree.outcomes_text(2, 0) == lines.join("\n"), "outcomes' text")
 }
 
 // Option n pays n, and then one of `width` equally likely events pays from 0 to width - 1.
@@ -81,5 +103,6 @@ fn wide(width: Size) {
 fn main() {
   deep(100_000)
   search(100_000)
+  long_report()
   wide(1000)
 }

@@ -1,5 +1,5 @@
-// Only `outcomes` and `break_evens` return many paths, so only they may need memory for them. Every
-// other call has to fit in proportion to the tree, whatever its shape.
+// Only `outcomes`, `outcomes_text` and `break_evens` return many paths, so only they may need
+// memory for them. Every other call has to fit in proportion to the tree, whatever its shape.
 
 import decisions { Event, Fraction, Option, Tree }
 import tasks
@@ -46,6 +46,7 @@ test "a call that lists no paths needs memory in proportion to the tree" (patter
 
   expect tasks.isolated(limits, () => tree.best_plan().choice_after(path)) is none
   expect tasks.isolated(limits, () => tree.spread().size) == gambles + 1
+  expect tasks.isolated(limits, () => tree.spread_text(1, 2).lines().size) == gambles + 1
   expect tasks.isolated(limits, () => tree.break_even(path) is none) == not pattern.has(:choice)
   expect tasks.isolated(limits, () => tree.with_payoff(path, Fraction.whole(2)).expected_payoff)
     == tree.expected_payoff.add(Fraction(1, gambles + 1))
