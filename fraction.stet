@@ -208,9 +208,15 @@ pub Fraction is Shown {
 pub fn Fraction.to_fixed(self, places: Size) -> Text {
   units = @numerator.mul(power_of_ten(places)).div_rounded(@denominator, :half_up)
     else panic("a denominator isn't zero")
-  var text = units.magnitude.decimal().pad_start(places + 1, '0')
-  if places > 0 { text.insert(text.size - places, ".") }
+  text = fixed_point(units.magnitude, places)
   if units.negative { "-{text}" } else { text }
+}
+
+// Writes a number of units in the last place as a decimal, so 45 with three places is 0.045.
+pub fn fixed_point(units: Nat, places: Size) -> Text {
+  var text = units.decimal().pad_start(places + 1, '0')
+  if places > 0 { text.insert(text.size - places, ".") }
+  text
 }
 
 // Returns the nearest float, or none if the value is too large for one.

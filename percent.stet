@@ -1,17 +1,16 @@
 // Rounds chances to percentages that still total exactly 100.
 
 import big { Integer }
-import ./fraction { Fraction, power_of_ten }
+import ./fraction { Fraction, fixed_point, power_of_ten }
 
-// Returns each chance as a percentage with this many places. The chances have to total one.
+// Returns each chance as a percentage with this many places, such as "45.0". They must total one.
 //
 // Rounding each to the nearest would make three thirds total 99.9. So they're all rounded down, and
 // the units that this loses go to those with the largest remainders, the earlier of equals first.
 // That's the same as rounding to the nearest whenever doing so would total 100.
-pub fn percentages(chances: [Fraction], places: Size) -> List<Fraction> {
-  unit = power_of_ten(places)
-  apportion(chances, unit.mul_int(100))
-    .map(units => Fraction.from_big(units, unit) catch _ { panic("a power of ten isn't zero") })
+pub fn percentages(chances: [Fraction], places: Size) -> List<Text> {
+  whole = power_of_ten(places).mul_int(100)
+  apportion(chances, whole).map(units => fixed_point(units.magnitude, places))
 }
 
 // What the chance at this position lost by being rounded down, as a part of one unit. It isn't a

@@ -1,7 +1,6 @@
 // The percentages for chances that are in proportion to these weights.
 fn shown(weights: [Int], places: Size) -> List<Text> {
-  chances = weights.map(weight => Fraction(weight, weights.sum()))
-  percentages(chances, places).map(percentage => percentage.to_fixed(places))
+  percentages(weights.map(weight => Fraction(weight, weights.sum())), places)
 }
 
 expect shown([1], 0) == ["100"]
@@ -32,8 +31,7 @@ test "there can be more places than an Int has digits" {
 test "remainders are compared exactly, however close they are" {
   tiny = Fraction.parse("0.{"0".repeat(400)}1")
   third = Fraction(1, 3)
-  expect percentages([third.sub(tiny), third, third.add(tiny)], 0)
-    == [Fraction.whole(33), Fraction.whole(33), Fraction.whole(34)]
+  expect percentages([third.sub(tiny), third, third.add(tiny)], 0) == ["33", "33", "34"]
 }
 
 type Weight = Int where 1 <= it <= 40

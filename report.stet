@@ -22,15 +22,16 @@ fn report(outcomes: [Outcome], chance_places: Size, payoff_places: Size) -> Text
   percentages = percent.percentages(outcomes.map(outcome => outcome.probability), chance_places)
   var lines = List<Text>()
   for at, outcome in outcomes {
-    lines.push(outcome.line(percentages[at], chance_places, payoff_places))
+    lines.push("{percentages[at]}% for {outcome.summary(payoff_places)}")
   }
 
   lines.join("\n")
 }
 
-fn Outcome.line(self, percentage: Fraction, chance_places: Size, payoff_places: Size) -> Text {
-  numbers = "{percentage.to_fixed(chance_places)}% for {@payoff.to_fixed(payoff_places)}"
-  if @path.is_empty() { numbers } else { "{numbers}: {on_one_line(@path.join(" > "))}" }
+// The payoff, and the path if there is one.
+fn Outcome.summary(self, places: Size) -> Text {
+  payoff = @payoff.to_fixed(places)
+  if @path.is_empty() { payoff } else { "{payoff}: {on_one_line(@path.join(" > "))}" }
 }
 
 // A label can hold a line break, which would give its outcome a second line.
