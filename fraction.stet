@@ -206,6 +206,8 @@ pub Fraction is Shown {
 
 // Returns the value as a decimal with this many places. Halves are rounded away from zero.
 pub fn Fraction.to_fixed(self, places: Size) -> Text {
+  claim not result.bytes.has('\n')
+
   units = @numerator.mul(power_of_ten(places)).div_rounded(@denominator, :half_up)
     else panic("a denominator isn't zero")
   text = fixed_point(units.magnitude, places)
@@ -214,9 +216,42 @@ pub fn Fraction.to_fixed(self, places: Size) -> Text {
 
 // Writes a number of units in the last place as a decimal, so 45 with three places is 0.045.
 pub fn fixed_point(units: Nat, places: Size) -> Text {
+  claim is_decimal(result, places) and units_in(result, places) == units.value()
+
   var text = units.decimal().pad_start(places + 1, '0')
+  spec digits = text
+  proof decimal_back(units.value())
+  proof leading_zeros_add_nothing(places + 1 - decimal(units.value()).char_count(), decimal(units.value()))
+  prove value_of_digits(digits, 10) == units.value()
+  prove every c in digits.bytes { '0' <= c <= '9' }
   if places > 0 { text.insert(text.size - places, ".") }
+  prove if places > 0 { text.bytes[..text.size - places - 1] + text.bytes[text.size - places..] == digits.bytes }
   text
+}
+
+// The text is all digits, but for a point with this many after it. With no places there's no point.
+pub spec fn is_decimal(text: [u8], places: Int) -> Bool {
+  text.size > (if places > 0 { places + 1 } else { 0 })
+    and every at, c in text {
+      if places > 0 and at == text.size - places - 1 { c == '.' } else { '0' <= c <= '9' }
+    }
+}
+
+// The number that such a decimal spells, in units of its last place.
+pub spec fn units_in(text: [u8], places: Int) -> Int {
+  if not 0 < places < text.size { return value_of_digits(text, 10) }
+  value_of_digits(text[..text.size - places - 1] + text[text.size - places..], 10)
+}
+
+proof fn leading_zeros_add_nothing(count: Int, digits: [u8]) {
+  decreases max(count, 0) + digits.size
+  claim value_of_digits(repeated_byte('0', count) + digits, 10) == value_of_digits(digits, 10)
+
+  if digits.size > 0 {
+    leading_zeros_add_nothing(count, digits[..digits.size - 1])
+  } else if count > 0 {
+    leading_zeros_add_nothing(count - 1, digits)
+  }
 }
 
 // Returns the nearest float, or none if the value is too large for one.
@@ -254,4 +289,16 @@ fn parse_digits(text: Str) -> Integer? {
   (try Nat.parse_decimal(text, system.no_limit)).to_integer()
 }
 
-pub fn power_of_ten(exponent: Size) -> Integer { Integer.from_int(10).pow(exponent) }
+pub fn power_of_ten(exponent: Size) -> Integer {
+  claim result.value() == pow10(exponent)
+
+  proof powers_of_ten_agree(exponent)
+  Integer.from_int(10).pow(exponent)
+}
+
+proof fn powers_of_ten_agree(exponent: Int) {
+  decreases max(exponent, 0)
+  claim big.power(10, exponent) == pow10(exponent)
+
+  if exponent > 0 { powers_of_ten_agree(exponent - 1) }
+}
