@@ -13,6 +13,7 @@ part ranges
 part break_even
 part proofs/plan
 part proofs/outcomes
+part proofs/report
 part proofs/what_if
 part proofs/leeway
 part proofs/break_even

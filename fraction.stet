@@ -221,20 +221,25 @@ pub fn fixed_point(units: Nat, places: Size) -> Text {
   var text = units.decimal().pad_start(places + 1, '0')
   spec digits = text
   proof decimal_back(units.value())
-  proof leading_zeros_add_nothing(places + 1 - decimal(units.value()).char_count(), decimal(units.value()))
+  proof leading_zeros_add_nothing(
+    places + 1 - decimal(units.value()).char_count(),
+    decimal(units.value()),
+  )
   prove value_of_digits(digits, 10) == units.value()
   prove every c in digits.bytes { '0' <= c <= '9' }
   if places > 0 { text.insert(text.size - places, ".") }
-  prove if places > 0 { text.bytes[..text.size - places - 1] + text.bytes[text.size - places..] == digits.bytes }
+  prove if places > 0 {
+    text.bytes[..text.size - places - 1] + text.bytes[text.size - places..] == digits.bytes
+  }
+
   text
 }
 
 // The text is all digits, but for a point with this many after it. With no places there's no point.
 pub spec fn is_decimal(text: [u8], places: Int) -> Bool {
-  text.size > (if places > 0 { places + 1 } else { 0 })
-    and every at, c in text {
-      if places > 0 and at == text.size - places - 1 { c == '.' } else { '0' <= c <= '9' }
-    }
+  text.size > (if places > 0 { places + 1 } else { 0 }) and every at, c in text {
+    if places > 0 and at == text.size - places - 1 { c == '.' } else { '0' <= c <= '9' }
+  }
 }
 
 // The number that such a decimal spells, in units of its last place.
