@@ -219,18 +219,11 @@ pub fn fixed_point(units: Nat, places: Size) -> Text {
   claim is_decimal(result, places) and units_in(result, places) == units.value()
 
   var text = units.decimal().pad_start(places + 1, '0')
-  spec digits = text
-  proof decimal_back(units.value())
   proof leading_zeros_add_nothing(
     places + 1 - decimal(units.value()).char_count(),
     decimal(units.value()),
   )
-  prove value_of_digits(digits, 10) == units.value()
-  prove every c in digits.bytes { '0' <= c <= '9' }
   if places > 0 { text.insert(text.size - places, ".") }
-  prove if places > 0 {
-    text.bytes[..text.size - places - 1] + text.bytes[text.size - places..] == digits.bytes
-  }
 
   text
 }

@@ -20,7 +20,6 @@ pub fn percentages(chances: [Fraction], places: Size) -> List<Text> {
   var texts = List<Text>()
   for at, units in shares {
     invariant texts.size == at
-    invariant every i in 0..at { shows(texts[i], chances[i].value(), places) }
     invariant texts.sum(text => units_in(text, places)) == shares[..at].sum(share => share.value())
 
     texts.push(fixed_point(units.magnitude, places))
@@ -48,21 +47,20 @@ fn apportion(chances: [Fraction], whole: Integer) -> List<Integer> {
   claim result.sum(share => share.value()) == whole.value()
 
   spec size = whole.value()
-  proof rational.order_of_ratios(0, size, 0, 1)
-  proof rational.order_of_ratios(0, 1, 0, size)
   var shares = List<Integer>(), remainders = List<Remainder>(), left = copy whole
   for at, chance in chances {
     invariant shares.size == at and shares.sum(share => share.value()) == size - left.value()
+
+    // The chances so far are worth at least the units given out, and at most one more for each
+    // remainder.
     invariant lies_between(
       total(chances[..at]),
       size - left.value(),
       size - left.value() + remainders.size,
       size,
     )
-    invariant every i in 0..at {
-      shares[i].value() >= 0 and is_near(shares[i].value(), size, chances[i].value())
-    }
 
+    // A share that has a remainder can take one more unit, and is listed only once.
     invariant every each in remainders {
       each.at < at and is_near(shares[each.at].value() + 1, size, chances[each.at].value())
     }
@@ -101,14 +99,10 @@ fn apportion(chances: [Fraction], whole: Integer) -> List<Integer> {
   spec unsorted = remainders
   remainders.sort_with((a, b) => a.exceeds(b))
   proof permutation_distinct(remainders, unsorted, each => each.at)
-  proof permutation_has_same_items(remainders, unsorted)
   for rank, remainder in remainders {
     invariant 0 <= left.value() <= remainders.size - rank
     invariant shares.size == chances.size
       and shares.sum(share => share.value()) == size - left.value()
-    invariant every i in 0..shares.size {
-      shares[i].value() >= 0 and is_near(shares[i].value(), size, chances[i].value())
-    }
 
     invariant every j in rank..remainders.size {
       remainders[j].at < shares.size
@@ -159,12 +153,6 @@ proof fn rounding_down(top: Int, bottom: Int, whole: Int, down: Int, rest: Int) 
   claim lies_between(ratio(top, bottom), down, down + if rest == 0 { 0 } else { 1 }, whole)
 
   rational.order_of_ratios(0, 1, top, bottom)
-  rational.order_of_ratios(down, whole, top, bottom)
-  rational.order_of_ratios(down + 1, whole, top, bottom)
-  rational.order_of_ratios(down + 2, whole, top, bottom)
-  rational.order_of_ratios(top, bottom, down - 1, whole)
-  rational.order_of_ratios(top, bottom, down, whole)
-  rational.order_of_ratios(top, bottom, down + 1, whole)
 }
 
 proof fn bounds_add(x: Rational, a: Int, b: Int, y: Rational, c: Int, d: Int, whole: Int) {
@@ -174,7 +162,6 @@ proof fn bounds_add(x: Rational, a: Int, b: Int, y: Rational, c: Int, d: Int, wh
   units_add(a, c, whole)
   units_add(b, d, whole)
   rational.sums_keep_order(ratio(a, whole), x, ratio(c, whole), y)
-  rational.sums_keep_order(x, ratio(b, whole), y, ratio(d, whole))
 }
 
 proof fn units_add(a: Int, b: Int, whole: Int) {

@@ -49,10 +49,6 @@ fn report(outcomes: [Outcome], chance_places: Size, payoff_places: Size) -> Text
 
   chances = outcomes.map(outcome => outcome.probability)
   proof chances_total_as_outcomes(chances, outcomes)
-  prove every chance in chances { zero().at_most(chance.value()) } by {
-    rational.order_is_total(zero(), chance.value())
-  }
-
   percentages = percent.percentages(chances, chance_places)
   var lines = List<Text>()
   for at, outcome in outcomes {
@@ -63,9 +59,7 @@ fn report(outcomes: [Outcome], chance_places: Size, payoff_places: Size) -> Text
 
     invariant every i in 0..at { goes_on_with(lines[i], outcomes[i].summary(payoff_places)) }
 
-    summary = outcome.summary(payoff_places)
-    proof line_reads_back(percentages[at], summary, chance_places)
-    lines.push("{percentages[at]}% for {summary}")
+    lines.push("{percentages[at]}% for {outcome.summary(payoff_places)}")
   }
 
   proof joined_lines_split(lines)

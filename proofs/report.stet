@@ -7,18 +7,7 @@ proof fn joined_lines_split(lines: [[u8]]) {
   decreases lines.size
   claim lines.join("\n").parts('\n') == lines
 
-  earlier = lines[..lines.size - 1]
-  parts_join(earlier.join("\n"), '\n', lines[lines.size - 1])
-  if earlier.size > 0 { joined_lines_split(earlier) }
-}
-
-proof fn line_reads_back(percentage: [u8], rest: [u8], places: Int) {
-  require fraction.is_decimal(percentage, places), not rest.has('\n')
-  claim percentage_in(percentage + "% for " + rest) == percentage
-  claim not (percentage + "% for " + rest).has('\n')
-
-  prove not percentage.has('%') and not percentage.has('\n')
-  prove (percentage + "% for " + rest)[percentage.size] == '%'
+  if lines.size > 1 { joined_lines_split(lines[..lines.size - 1]) }
 }
 
 proof fn chances_total_as_outcomes(chances: [Fraction], outcomes: [Outcome]) {
