@@ -35,6 +35,21 @@ the plan changes if repair > breaks pays -1250 or less
 
 demo/main.stet adds the option of testing first. Run it with `stet run demo/main.stet`.
 
+## Reports
+
+`outcomes_text` and `spread_text` give text that's ready to paste. Each takes the number of places for
+the chances, and then for the payoffs. In the demo, `tree.outcomes_text(1, 2)` is:
+
+```text
+45.0% for -450.00: test > sound > repair > holds
+5.0% for -1850.00: test > sound > repair > breaks
+50.0% for -950.00: test > worn > replace
+```
+
+The percentages always total exactly 100. Each is rounded to the nearest if that gives 100, and
+otherwise the closest calls go the other way, so three thirds read 33.4%, 33.3% and 33.3%. A line
+break in a label is shown as a space.
+
 ## Figures
 
 A break-even point moves one branch. If a number is on several branches, or is a probability, make it
@@ -83,6 +98,7 @@ payoff, and a branch with no `then` ends there. A *path* is the labels from the 
 | `tree.best_plan()` | A `Plan`. Print it, match on it, or ask `plan.choice_after(path)` what to do next. |
 | `tree.outcomes()` | Each way that the plan can end, with its path, total payoff and probability. |
 | `tree.spread()` | Each total payoff once, from lowest to highest, with its probability. |
+| `tree.outcomes_text(chance_places, payoff_places)`, `tree.spread_text(…)` | Those two lists as text, with a line for each item and the chances as percentages. |
 | `tree.break_even(path)` | The `point` at which that payoff changes the plan, its `distance` and `direction`, and whether the point itself does. It's none if no amount would. |
 | `tree.break_evens()` | The same for every payoff that has one. |
 | `tree.with_payoff(path, amount)` | The tree with one payoff changed to a fixed amount, to see which plan wins then. |
@@ -107,6 +123,10 @@ costs more:
 - A subtree that you use twice is copied, and counts twice. So 23 rounds, each with two events that both
   lead to the next round, are 17 million branches and take 6 GB.
 
+`spread_text` takes about 0.2 seconds for 100,000 lines, and 3 for a million. Rounding long
+probabilities adds about a second after those 3,650 chances in a row, and 4 after 7,300.
+`outcomes_text` needs the memory of `outcomes`, and that of its text.
+
 `ranges` takes under a tenth of a second for 1,000 options that each win somewhere, and about 3 seconds
 for 100,000, or for a shallow tree of a million branches with 1,000 ranges. Each range carries its whole
 plan, so many ranges with large plans cost more. A keep-or-sell tree of 3,650 days, with a range for
@@ -129,6 +149,10 @@ is its whole present amount, however often the figures have been set.
 - The spread lists each total that the plan can pay once, from lowest to highest, with the combined
   probability of the outcomes that pay it.
 - The probabilities of the outcomes add up to exactly one, and so do those of the spread.
+- A report has one line for each outcome or total, in the order of the exact list, whatever the labels
+  hold, and no line feed follows the last. Each line starts with a percentage that has just the places
+  asked for, and is less than one in the last of them from the exact chance. So a chance that fits is
+  shown exactly. The percentages, as they're written, total exactly 100.
 - `with_payoff` changes the one payoff to a fixed amount, and leaves every other payoff, label and
   probability, their figures and their order as they were. All that's said here holds for the new tree too.
 - Whatever amount you give `with_payoff`, a different plan wins exactly when the amount is past that
@@ -169,17 +193,21 @@ The proofs are about the numbers that fractions stand for, and rely on the claim
   event that's impossible throughout that range.
 - That `Option(…)` and `Event(…)` put each amount in its place.
 - Which reason a node's refusal gives, and which label, total, path or figure any refusal names.
-- All parsing and printing, `to_fixed` and `to_float`.
+- Which of a report's percentages are rounded up, and how its payoffs and paths are written, including
+  that a carriage return becomes a space.
+- All parsing, all other printing, `to_fixed` and `to_float`.
 - That a tree of a million branches can be analyzed, and so can one of 100,000 levels with a single
-  outcome. With an outcome at every level, only `spread` is run at that depth (test/size.stet).
+  outcome. With an outcome at every level, only `spread` and `spread_text` are run at that depth, and a
+  spread of 100,000 lines is written within ten seconds (test/size.stet).
 - That 1,000 ranges are found within ten seconds, and that a tree of 100,000 levels with a new figure at
   each can be built in 512 MB, set and asked for its ranges (test/figures_size.stet).
-- That the memory for `best_plan`, `spread`, `break_even` and `with_payoff` grows in proportion to the
-  tree, while its fractions stay short (tests/memory.tests). The figures above were measured by hand.
+- That the memory for `best_plan`, `spread`, `spread_text`, `break_even` and `with_payoff` grows in
+  proportion to the tree, while its fractions stay short (tests/memory.tests). The figures above were
+  measured by hand.
 
-Plans, outcomes, spreads and break-even points are also compared on random trees with a model that
-tries every plan (tests/model.tests). Those trees have up to nine branches at a node, mixed fractions,
-frequent ties, and labels that are easy to confuse.
+Plans, outcomes, spreads, reports and break-even points are also compared on random trees with a model
+that tries every plan (tests/model.tests). Those trees have up to nine branches at a node, mixed
+fractions, frequent ties, and labels that are easy to confuse.
 
 Random trees with figures are compared with the same trees that have the numbers written in
 (tests/formulas.tests). That's done after each of a run of settings and replaced payoffs, and at and on
