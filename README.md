@@ -135,10 +135,14 @@ its own take 1.5 GB.
 
 ## What's proved
 
-These hold for every tree, in any call that returns. In a tree with figures, a payoff or a probability
-is its whole present amount, however often the figures have been set.
+These hold for every tree, including one that `with_payoff` or `with_figure` gave you. In a tree with
+figures, a payoff or a probability means its amount at the figures' present values.
 
-- The best plan fits the tree, its expected payoff is the one reported, and no other plan's is higher.
+They're about the answer that a call gives. It isn't proved that a call finishes: that it doesn't panic,
+or run out of time, memory or stack, is only tested.
+
+- The best plan takes one of the options at each choice that it reaches, and responds to every event.
+  Its expected payoff is the one reported, and no other plan's is higher.
 - Ties go to the earlier option. At each choice that the plan can reach, every plan that takes an
   earlier option is strictly worse.
 - On the best plan, `choice_after` names the first of the best options at each choice that the plan
@@ -149,16 +153,17 @@ is its whole present amount, however often the figures have been set.
 - The spread lists each total that the plan can pay once, from lowest to highest, with the combined
   probability of the outcomes that pay it.
 - The probabilities of the outcomes add up to exactly one, and so do those of the spread.
-- A report has one line for each outcome or total, in the order of the exact list, whatever the labels
-  hold, and no line feed follows the last. Each line starts with a percentage that has just the places
-  asked for, and is less than one in the last of them from the exact chance. So a chance that fits is
-  shown exactly. The percentages, as they're written, total exactly 100.
-- `with_payoff` changes the one payoff to a fixed amount, and leaves every other payoff, label and
-  probability, their figures and their order as they were. All that's said here holds for the new tree too.
-- Whatever amount you give `with_payoff`, a different plan wins exactly when the amount is past that
-  payoff's break-even point, as `is_passed_by` tells it. That includes a tie at the point itself. If
-  there's no point, no amount changes the plan. A point is its `distance` from the payoff, in its
-  `direction`.
+- A report has one line for each outcome or total, in the order of the exact list. A line feed comes
+  between the lines and nowhere else, even if a label holds one. Rarer line breaks in a label, such as a
+  vertical tab or U+2028, are left in.
+- Each line of a report starts with a percentage that has just the places you asked for, and is off by
+  less than one in its last place. So a chance that fits is shown exactly.
+- A report's percentages, as they're written, total exactly 100. But the total of only some lines can be
+  far off: with no places, 1,000 equal chances read 1% on the first hundred lines, and 0% on the rest.
+- `with_payoff` changes the one payoff to a fixed amount, and leaves the rest of the tree as it was.
+- Whatever amount you give `with_payoff`, a different plan wins exactly when the break-even point's
+  `is_passed_by(amount)` says so, even at the point itself. If there's no point, no amount changes the
+  plan. `distance` and `direction` say how far the point is from the present payoff, and which way.
 - Every point in `break_evens` is right in that way, and no payoff that has one is left out.
 - `break_even` and `with_payoff` refuse a path exactly when it names no branch.
 - A chance node is accepted exactly when its probabilities total one, none is negative, its labels
@@ -168,20 +173,19 @@ is its whole present amount, however often the figures have been set.
 - Adding, subtracting, negating and multiplying amounts is exact, in their present values and in each
   figure's multiple. A sum is refused exactly when it would give one name two values.
 - `figures` lists just the figures that the tree uses, once each, with their values, in order of name.
-- `with_figure` moves each payoff and probability by its multiple of the change, and leaves the labels,
-  their order, the multiples and the other figures' values as they were. It's refused exactly when the
-  tree has no such figure, or a probability would become negative. So no setting gives a chance node
-  whose probabilities are negative or don't total one. All that's said here holds for the new tree too.
+- `with_figure` works out each payoff and probability at the figure's new value, and leaves the rest of
+  the tree as it was. It's refused exactly when the tree has no such figure, or a probability would
+  become negative. No setting gives a chance node whose probabilities are negative or don't total one.
 - Each value that a figure can be set to lies in exactly one of its ranges, and any other value lies in
   none. Setting it to that value gives that range's plan, apart from events that are impossible there.
   At an end that belongs to the range, it also gives that end's expected payoff.
 - `ranges` fails with `NoSuchFigure` exactly when the tree has no such figure, and with
-  `CompoundedFigure` exactly when it's in an event's probability and again in its payoff or after it.
+  `CompoundedFigure` exactly when the figure moves both an event's probability and that event's payoff or
+  something after it.
 - Making fractions from integers, and adding, subtracting, multiplying, dividing and comparing them,
   is exact. That a common divisor really divides is checked on every call.
 
-The proofs are about the numbers that fractions stand for, and rely on the claims of Stet's `big` and
-`std`. They don't say that a call has enough memory or stack to return.
+The proofs rely on the claims of Stet's own packages `big` and `std`.
 
 ## What's only tested
 
