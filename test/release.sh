@@ -2,7 +2,8 @@
 # Releases callers of the package, each from a fresh project that has added it. A caller's release
 # proves some of the package's claims again, and without the help of proofs/found/.
 #
-# The arguments are the callers' main files. With none, it takes README.md's example under "Figures".
+# The arguments are the callers' main files. With none, it takes README.md's example under "Figures",
+# and a program that makes every call.
 set -eu
 package=$PWD
 work=$(mktemp -d)
@@ -10,7 +11,7 @@ trap 'rm -rf "$work"' EXIT
 
 if [ $# -eq 0 ]; then
   sed -n '/^## Figures$/,/^```$/p' README.md | sed '1,/^```stet$/d; $d' > "$work/figures.stet"
-  set -- "$work/figures.stet"
+  set -- "$work/figures.stet" test/callers/every_call.stet
 fi
 
 for caller in "$@"; do
