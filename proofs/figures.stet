@@ -66,6 +66,9 @@ spec fn Move.turns_event(self, before: Event, after: Event) -> Bool {
 }
 
 proof fn absent_figure_moves_nothing(tree: Tree, name: Str) {
+  // A lemma's text can be of any length, but the claim on Terms covers only those that code can
+  // hold.
+  require name.size <= Size.max_items()
   claim if tree.figure_values.value_of(name) is none { not tree.moves_with(name) }
 
   if tree.figure_values.value_of(name) is not none { return }
