@@ -176,6 +176,11 @@ pub fn through_branch(curve: [Piece], at: Size, payoff: Line) -> Curve {
       and identical(picks_at(result, x)[0].then.listed(), picks_at(curve, x))
   } by {
     same_cuts_have_the_same_place(curve, result, x)
+
+    // Naming the one piece that has the shift keeps the search short.
+    prove place_of(curve, x) is some(i)
+      and curve[i].goes_through(result[i], at, payoff)
+      and identical(picks_at(result, x), result[i].picks.listed())
   }
 
   var pieces = Curve()

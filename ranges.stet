@@ -215,16 +215,31 @@ fn Tree.follows(self, name: Str) -> Bool {
 
   proof absent_figure_moves_nothing(self, name)
 
-  @figure_values.has(name) and match @node {
-    :end => false
-    :choice(choice) =>
-      choice.options.any(each => each.payoff_terms.follows(name) or each.then.follows(name))
-    :chance(events) => events.any(
-      each => each.probability_terms.follows(name)
-        or each.payoff_terms.follows(name)
-        or each.then.follows(name)
-    )
+  if not @figure_values.has(name) { return false }
+  match @node {
+    :end => {}
+    :choice(choice) => for at, option in choice.options {
+      // These invariants spare the prover a long search, which a caller's release would repeat.
+      invariant every i in 0..at {
+        choice.options[i].payoff_terms.multiple(name) == zero()
+          and not choice.options[i].then.moves_with(name)
+      }
+
+      if option.payoff_terms.follows(name) or option.then.follows(name) { return true }
+    }
+    :chance(events) => for at, event in events {
+      invariant every i in 0..at {
+        events[i].probability_terms.multiple(name) == zero()
+          and events[i].payoff_terms.multiple(name) == zero()
+          and not events[i].then.moves_with(name)
+      }
+
+      if event.probability_terms.follows(name) { return true }
+      if event.payoff_terms.follows(name) or event.then.follows(name) { return true }
+    }
   }
+
+  false
 }
 
 fn Terms.follows(self, name: Str) -> Bool {
