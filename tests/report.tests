@@ -58,6 +58,29 @@ test "three thirds total 100" {
   expect tree.spread_text(1, 0) == "33.4% for 1\n33.3% for 2\n33.3% for 3"
 }
 
+// Event n has the nth chance, and pays n.
+fn lottery(chances: [Text]) -> Tree {
+  Tree.chance(List.filled_by(chances.size, n => event("{n}", chances[n], "{n}")))
+}
+
+fn percentages_in(report: Str) -> List<Text> { report.lines().map(line => copy line.cut('%').0) }
+
+test "many small chances don't pile up on the first lines" {
+  tree = lottery(List<Text>.filled(1000, "1/1000"))
+  lines = List.filled_by(1000, n => "{if n % 10 == 4 { 1 } else { 0 }}% for {n}")
+  expect tree.spread_text(0, 0) == lines.join("\n")
+  expect percentages_in(tree.outcomes_text(0, 0)) == percentages_in(tree.spread_text(0, 0))
+  expect percentages_in(lottery(List<Text>.filled(40, "1/40")).spread_text(0, 0))
+    == List.filled_by(40, n => "{3 - n % 2}")
+}
+
+test "a running total may be off by less than one, but not by exactly one" {
+  expect percentages_in(lottery(["1/8", "1/8", "3/8", "3/8"]).outcomes_text(0, 0))
+    == ["13", "12", "38", "37"]
+  expect percentages_in(lottery(["20.4%", "20.4%", "29.6%", "29.6%"]).outcomes_text(0, 0))
+    == ["20", "20", "30", "30"]
+}
+
 test "a line break in a label is shown as a space" {
   line_break = each("\n", "\r", "\r\n")
   tree = Tree.choice([option("a{line_break}b", "1", Tree.choice([option("c{line_break}", "0")]))])
