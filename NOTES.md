@@ -25,6 +25,7 @@
    the present numbers written in, however often I've set them.
 9. No setting of a figure gives a chance node whose probabilities are negative or don't total one.
 10. Every percentage in a report is less than one in its last place away from the exact chance.
+    So is every running total, which is a line's percentage plus all those above it, from the exact one.
 11. A report has one line for each outcome or total, in the order of the exact list.
 12. A program that imports the package can be released, whichever calls it uses.
 

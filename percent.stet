@@ -14,6 +14,7 @@ pub fn percentages(chances: [Fraction], places: Size) -> List<Text> {
   claim result.size == chances.size
   claim every at, text in result { shows(text, chances[at].value(), places) }
   claim result.sum(text => units_in(text, places)) == 100 * pow10(places)
+  claim runs_near(result.map(text => units_in(text, places)), 100 * pow10(places), chances)
 
   whole = power_of_ten(places).mul_int(100)
   shares = apportion(chances, whole)
@@ -130,6 +131,13 @@ spec fn is_near(units: Int, whole: Int, chance: Rational) -> Bool {
   whole > 0
     and ratio(units - 1, whole).less_than(chance)
     and chance.less_than(ratio(units + 1, whole))
+}
+
+// Each running total of the units is less than one unit from that of the chances.
+pub spec fn runs_near(units: [Int], whole: Int, chances: [Fraction]) -> Bool {
+  units.size == chances.size and every count in 1..=units.size {
+    is_near(units[..count].sum(), whole, total(chances[..count]))
+  }
 }
 
 pub spec fn total(chances: [Fraction]) -> Rational {

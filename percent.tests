@@ -51,6 +51,7 @@ test "percentages total 100, and each is as near as that allows" (
   // How far each is above its chance, where `total` is one in the last place.
   errors = List.filled_by(units.size, at => units[at] * total - weights[at] * whole)
   expect errors.all(error => error.abs() < total)
+  expect every count in 1..=errors.size { errors[..count].sum().abs() < total }
 
   // Moving a unit from one to another never helps, and is a tie only if it moves to a later one.
   for from, above in errors {

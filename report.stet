@@ -81,13 +81,19 @@ fn on_one_line(text: Str) -> Text {
 
 // The claims above are written in terms of these definitions, which are never compiled.
 
-// There's a line for each chance, in order, which starts with its percentage. Those total 100.
+// There's a line for each chance, in order, which starts with its percentage. Those total 100,
+// and each is near its chance, as is each running total.
 spec fn has_the_percentages(lines: [[u8]], chances: [Fraction], places: Int) -> Bool {
   lines.size == chances.size
     and (every at, line in lines {
       percent.shows(percentage_in(line), chances[at].value(), places)
     })
     and lines.sum(line => fraction.units_in(percentage_in(line), places)) == 100 * pow10(places)
+    and percent.runs_near(
+      lines.map(line => fraction.units_in(percentage_in(line), places)),
+      100 * pow10(places),
+      chances,
+    )
 }
 
 spec fn percentage_in(line: [u8]) -> [u8] { line[..line.find_or_end('%')] }

@@ -94,7 +94,7 @@ fn check(text: Str, endings: [model.Ending], chance_places: Size, payoff_places:
   expect lines.size == endings.size
 
   whole = 100 * 10.pow(chance_places)
-  var total = 0
+  var total = 0, total_chance = 0
   for at, ending in endings {
     (percentage, rest) = lines[at].cut('%')
     payoff = Fraction(ending.payoff, model.parts).to_fixed(payoff_places)
@@ -105,6 +105,8 @@ fn check(text: Str, endings: [model.Ending], chance_places: Size, payoff_places:
     expect percentage == Fraction(100 * units, whole).to_fixed(chance_places)
     expect (units * model.certain - ending.chance * whole).abs() < model.certain
     total += units
+    total_chance += ending.chance
+    expect (total * model.certain - total_chance * whole).abs() < model.certain
   }
 
   expect total == whole
