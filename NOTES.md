@@ -1,13 +1,7 @@
 # Notes
 
 ## Open questions about the spec
-- **Should a report's percentages total exactly 100?** The ticket doesn't say which way a chance is
-  rounded, and rule 3 says that the chances add up, so I made them. Three thirds read 33.4%, 33.3% and
-  33.3%, where rounding each to the nearest would total 99.9%. The price is that equal chances can
-  differ by one in the last place, and so can one chance in the outcomes and in the spread.
-- **What should a report do with a line break in a label?** Labels are printed as they're written, but
-  the ticket says that one line for each outcome must hold. So in a report, and nowhere else, a line
-  break (LF, CR or CR LF) is shown as a space.
+None.
 
 ## Rules that must always hold
 1. No other plan has a higher expected payoff than the one I'm given, and the payoff that I'm told
@@ -56,7 +50,9 @@
   totals that look alike once rounded keep their own lines, and no line break follows the last.
 - A chance that fits in a report's places is shown exactly. Of the others, those that are nearest to
   the next percentage up are rounded up, as many as it takes to total 100, and the rest are rounded
-  down. Ties go to the earlier line.
+  down. Ties go to the earlier line. If that would break rule 10 for any running total, then throughout
+  that report each exact running total is rounded to the nearest, with halves up, and each line shows
+  its rise over the line before.
 - A report's payoffs are each rounded to the nearest, with halves away from zero.
 
 ### Decided by the owner
@@ -72,3 +68,6 @@
   ambiguous.
 - A figure whose multiple is 0, as in "0 times x" or "x - x", is listed and can be set. It moves nothing
   there, so it's no reason to refuse the figure's ranges.
+- A report's percentages total exactly 100. So equal chances may differ by one in the last place, as may
+  one chance in the outcomes and the spread.
+- In a report, LF, CR and CR LF in a label become a space. Rarer line breaks are left in.

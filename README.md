@@ -47,8 +47,14 @@ the chances, and then for the payoffs. In the demo, `tree.outcomes_text(1, 2)` i
 ```
 
 The percentages always total exactly 100. Each is rounded to the nearest if that gives 100, and
-otherwise the closest calls go the other way, so three thirds read 33.4%, 33.3% and 33.3%. A line
-break in a label is shown as a space.
+otherwise the closest calls go the other way, so three thirds read 33.4%, 33.3% and 33.3%.
+
+A line's running total is its percentage plus all those above it, and is always less than one in the
+last place from the exact running total. Where the rounding above wouldn't manage that, each exact running
+total is rounded to the nearest instead, with halves up, and a line shows its rise over the line before.
+So with no places, 40 equal chances read 3%, 2%, 3%, 2% and so on.
+
+An LF, a CR or a CR LF in a label is shown as a space.
 
 ## Figures
 
@@ -158,8 +164,8 @@ or run out of time, memory or stack, is only tested.
   vertical tab or U+2028, are left in.
 - Each line of a report starts with a percentage that has just the places you asked for, and is off by
   less than one in its last place. So a chance that fits is shown exactly.
-- A report's percentages, as they're written, total exactly 100. But the total of only some lines can be
-  far off: with no places, 1,000 equal chances read 1% on the first hundred lines, and 0% on the rest.
+- A report's percentages, as they're written, total exactly 100. Each running total of them is less
+  than one in the last place from the exact one.
 - `with_payoff` changes the one payoff to a fixed amount, and leaves the rest of the tree as it was.
 - Whatever amount you give `with_payoff`, a different plan wins exactly when the break-even point's
   `is_passed_by(amount)` says so, even at the point itself. If there's no point, no amount changes the

@@ -1,5 +1,7 @@
 // Rounds chances to percentages that still total exactly 100.
 
+part proofs/percent
+
 import big { Integer }
 import ./fraction { Fraction, fixed_point, is_decimal, power_of_ten, units_in }
 import ./rational { Rational, one, ratio, zero }
@@ -9,6 +11,9 @@ import ./rational { Rational, one, ratio, zero }
 // Rounding each to the nearest would make three thirds total 99.9. So they're all rounded down, and
 // the units that this loses go to those with the largest remainders, the earlier of equals first.
 // That's the same as rounding to the nearest whenever doing so would total 100.
+//
+// But that can heap the units on a few lines. If it takes any running total a whole unit from the
+// exact one, the running totals are rounded instead.
 pub fn percentages(chances: [Fraction], places: Size) -> List<Text> {
   proved require total(chances) == one(), none_is_negative(chances)
   claim result.size == chances.size
@@ -17,7 +22,7 @@ pub fn percentages(chances: [Fraction], places: Size) -> List<Text> {
   claim runs_near(result.map(text => units_in(text, places)), 100 * pow10(places), chances)
 
   whole = power_of_ten(places).mul_int(100)
-  shares = apportion(chances, whole)
+  shares = share_out(chances, whole)
   var texts = List<Text>()
   for at, units in shares {
     invariant texts.size == at
@@ -26,7 +31,25 @@ pub fn percentages(chances: [Fraction], places: Size) -> List<Text> {
     texts.push(fixed_point(units.magnitude, places))
   }
 
+  prove texts.map(text => units_in(text, places)) == values(shares)
   texts
+}
+
+// Shares out a whole number of units in proportion to the chances.
+fn share_out(chances: [Fraction], whole: Integer) -> List<Integer> {
+  proved require total(chances) == one(), none_is_negative(chances), whole.value() > 0
+  claim are_shares(result, whole.value(), chances)
+  claim runs_near(values(result), whole.value(), chances)
+
+  totals = running_totals(chances, whole)
+  var shares = apportion(chances, whole)
+  if not stays_near(shares, totals) {
+    shares = rises(totals)
+    proof rises_are_shares(shares, totals, whole.value(), chances)
+  }
+
+  proof neighbors_run_near(shares, totals, whole.value(), chances)
+  shares
 }
 
 // What the chance at this position lost by being rounded down, as a part of one unit. It isn't a
@@ -37,7 +60,7 @@ fn Remainder.exceeds(self, other: Remainder) -> Bool {
   @top.mul(other.bottom).compare(other.top.mul(@bottom)) > 0
 }
 
-// Shares out a whole number of units in proportion to the chances.
+// Rounds each share down, and gives the units that are left to the largest remainders.
 fn apportion(chances: [Fraction], whole: Integer) -> List<Integer> {
   proved require total(chances) == one(), none_is_negative(chances), whole.value() > 0
   claim result.size == chances.size
@@ -118,6 +141,125 @@ fn apportion(chances: [Fraction], whole: Integer) -> List<Integer> {
   shares
 }
 
+// The nearest number of units to a chance, with halves going up. `side` is -1, 0 or 1, as the
+// chance is below, at or above that.
+type Rounded { units: Integer, side: Int }
+
+fn round(top: Integer, bottom: Integer, whole: Integer) -> Rounded {
+  proved require bottom.value() > 0, whole.value() > 0
+  claim result.is_of(ratio(top.value(), bottom.value()), whole.value()) by {
+    rounding_to_nearest(result, top.value(), bottom.value(), whole.value())
+  }
+
+  division = top.mul(whole).div_rem_floor(bottom) else panic("a denominator isn't zero")
+  if division.remainder.mul_int(2).compare(bottom) < 0 {
+    Rounded { units: division.quotient, side: division.remainder.sign() }
+  } else {
+    Rounded { units: division.quotient.add_int(1), side: -1 }
+  }
+}
+
+// An exact running total can be far longer than any of the chances. So this keeps close bounds on
+// it, and only adds the chances up exactly where those bounds round differently.
+fn running_totals(chances: [Fraction], whole: Integer) -> List<Rounded> {
+  proved require total(chances) == one(), whole.value() > 0
+  claim are_running_totals(result, whole.value(), chances)
+
+  fine = whole.mul_int(1 << 62)
+  var totals = List<Rounded>(), low = Integer.from_int(0)
+  var exact = Fraction.whole(0), added: Size = 0
+  for at, chance in chances[..chances.size - 1] {
+    invariant totals.size == at
+    invariant every i in 0..at { totals[i].is_of(total(chances[..i + 1]), whole.value()) }
+    invariant lies_between(total(chances[..at]), low.value(), low.value() + at, fine.value())
+    invariant added <= at and exact.value() == total(chances[..added])
+
+    division = chance.numerator.mul(fine).div_rem_floor(chance.denominator)
+      else panic("a denominator isn't zero")
+    proof {
+      down = division.quotient.value()
+      rational.order_of_ratios(
+        down,
+        fine.value(),
+        chance.numerator.value(),
+        chance.denominator.value(),
+      )
+      rational.order_of_ratios(
+        chance.numerator.value(),
+        chance.denominator.value(),
+        down + 1,
+        fine.value(),
+      )
+      bounds_add(
+        total(chances[..at]),
+        low.value(),
+        low.value() + at,
+        chance.value(),
+        down,
+        down + 1,
+        fine.value(),
+      )
+    }
+
+    low = low.add(division.quotient)
+    high = low.add_int(at + 1)
+    estimate = round(low, fine, whole)
+    if estimate == round(high, fine, whole) {
+      proof all_between_round_alike(
+        estimate,
+        ratio(low.value(), fine.value()),
+        total(chances[..at + 1]),
+        ratio(high.value(), fine.value()),
+        whole.value(),
+      )
+      totals.push(estimate)
+      continue
+    }
+
+    while added <= at {
+      invariant added <= at + 1 and exact.value() == total(chances[..added])
+
+      exact = exact.add(chances[added])
+      added += 1
+    }
+
+    totals.push(round(exact.numerator, exact.denominator, whole))
+  }
+
+  // The last total is known to be one.
+  totals.push(round(Integer.from_int(1), Integer.from_int(1), whole))
+  totals
+}
+
+// Whether each running total of the shares is less than one unit from the exact one.
+fn stays_near(shares: [Integer], totals: [Rounded]) -> Bool {
+  require shares.size == totals.size
+  claim result == is_beside_each(shares, totals)
+
+  var sum = Integer.from_int(0)
+  for at, rounded in totals {
+    invariant sum.value() == values(shares)[..at].sum()
+    invariant every i in 0..at { totals[i].is_beside(values(shares)[..i + 1].sum()) }
+
+    sum = sum.add(shares[at])
+    excess = sum.sub(rounded.units).to_int()
+    if excess != 0 and excess != rounded.side { return false }
+  }
+
+  true
+}
+
+// How far each total is above the one before it.
+fn rises(totals: [Rounded]) -> List<Integer> {
+  claim are_rises(result, totals)
+
+  List.filled_by(totals.size, at => if at == 0 {
+    copy totals[0].units
+  } else {
+    totals[at].units.sub(totals[at - 1].units)
+  })
+}
+
 // The claims above are written in terms of these definitions, which are never compiled.
 
 // The text is a percentage with this many places, less than one in the last of them from the
@@ -133,6 +275,51 @@ spec fn is_near(units: Int, whole: Int, chance: Rational) -> Bool {
     and chance.less_than(ratio(units + 1, whole))
 }
 
+// Each share is near its chance, and together they make the whole.
+spec fn are_shares(shares: [Integer], whole: Int, chances: [Fraction]) -> Bool {
+  shares.size == chances.size
+    and (every at, share in shares {
+      share.value() >= 0 and is_near(share.value(), whole, chances[at].value())
+    })
+    and shares.sum(share => share.value()) == whole
+}
+
+spec fn is_nearest(units: Int, whole: Int, chance: Rational) -> Bool {
+  whole > 0
+    and ratio(2 * units - 1, 2 * whole).at_most(chance)
+    and chance.less_than(ratio(2 * units + 1, 2 * whole))
+}
+
+spec fn Rounded.is_of(self, chance: Rational, whole: Int) -> Bool {
+  if not is_nearest(@units.value(), whole, chance) { return false }
+  mark = ratio(@units.value(), whole)
+  @side == if chance.less_than(mark) { -1 } else if mark.less_than(chance) { 1 } else { 0 }
+}
+
+spec fn are_running_totals(totals: [Rounded], whole: Int, chances: [Fraction]) -> Bool {
+  totals.size == chances.size
+    and every i in 0..totals.size { totals[i].is_of(total(chances[..i + 1]), whole) }
+}
+
+// The chance rounds either down or up to this many units.
+spec fn Rounded.is_beside(self, units: Int) -> Bool {
+  units == @units.value() or units == @units.value() + @side
+}
+
+spec fn is_beside_each(shares: [Integer], totals: [Rounded]) -> Bool {
+  shares.size == totals.size
+    and every i in 0..totals.size { totals[i].is_beside(values(shares)[..i + 1].sum()) }
+}
+
+spec fn are_rises(shares: [Integer], totals: [Rounded]) -> Bool {
+  shares.size == totals.size and every i in 0..totals.size {
+    shares[i].value()
+      == totals[i].units.value() - if i == 0 { 0 } else { totals[i - 1].units.value() }
+  }
+}
+
+spec fn values(shares: [Integer]) -> [Int] { shares.map(share => share.value()) }
+
 // Each running total of the units is less than one unit from that of the chances.
 pub spec fn runs_near(units: [Int], whole: Int, chances: [Fraction]) -> Bool {
   units.size == chances.size and every count in 1..=units.size {
@@ -147,35 +334,4 @@ pub spec fn total(chances: [Fraction]) -> Rational {
 
 pub spec fn none_is_negative(chances: [Fraction]) -> Bool {
   every chance in chances { zero().at_most(chance.value()) }
-}
-
-spec fn lies_between(chance: Rational, low: Int, high: Int, whole: Int) -> Bool {
-  whole > 0 and ratio(low, whole).at_most(chance) and chance.at_most(ratio(high, whole))
-}
-
-proof fn rounding_down(top: Int, bottom: Int, whole: Int, down: Int, rest: Int) {
-  require whole > 0, 0 <= rest < bottom, down * bottom + rest == top * whole
-  require zero().at_most(ratio(top, bottom))
-  claim down >= 0 and is_near(down, whole, ratio(top, bottom))
-  claim rest == 0 or is_near(down + 1, whole, ratio(top, bottom))
-  claim lies_between(ratio(top, bottom), down, down + if rest == 0 { 0 } else { 1 }, whole)
-
-  rational.order_of_ratios(0, 1, top, bottom)
-}
-
-proof fn bounds_add(x: Rational, a: Int, b: Int, y: Rational, c: Int, d: Int, whole: Int) {
-  require lies_between(x, a, b, whole), lies_between(y, c, d, whole)
-  claim lies_between(x.plus(y), a + c, b + d, whole)
-
-  units_add(a, c, whole)
-  units_add(b, d, whole)
-  rational.sums_keep_order(ratio(a, whole), x, ratio(c, whole), y)
-}
-
-proof fn units_add(a: Int, b: Int, whole: Int) {
-  require whole > 0
-  claim ratio(a, whole).plus(ratio(b, whole)) == ratio(a + b, whole)
-
-  rational.sum_of_ratios(a, whole, b, whole)
-  rational.equal_ratios(a * whole + b * whole, whole * whole, a + b, whole)
 }

@@ -4,6 +4,7 @@ part of decisions
 
 // Returns a line for each outcome, such as "45.0% for -450.00: test > sound > repair > holds". The
 // percentages total exactly 100, and each is less than one in its last place from the exact chance.
+// So is each running total of them, from the exact one.
 pub fn Tree.outcomes_text(self, chance_places: Size, payoff_places: Size) -> Text {
   spec lines = result.bytes.parts('\n')
 
@@ -63,6 +64,8 @@ fn report(outcomes: [Outcome], chance_places: Size, payoff_places: Size) -> Text
   }
 
   proof joined_lines_split(lines)
+  prove lines.map(line => fraction.units_in(percentage_in(line), chance_places))
+    == percentages.map(text => fraction.units_in(text, chance_places))
   lines.join("\n")
 }
 

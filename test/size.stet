@@ -67,8 +67,8 @@ fn long_report() {
   check(Clock.monotonic() - start < 10s, "time")
   check(text == List.filled_by(count, n => "0.001% for {n}").join("\n"), "spread's text")
 
-  // With a place less, no chance fits, and they all tie for being rounded up.
-  lines = List.filled_by(count, n => "0.0{if n < count / 10 { 1 } else { 0 }}% for {n}: {n}")
+  // With a place less, no chance fits, and every tenth running total is a tie.
+  lines = List.filled_by(count, n => "0.0{if n % 10 == 4 { 1 } else { 0 }}% for {n}: {n}")
   check(tree.outcomes_text(2, 0) == lines.join("\n"), "outcomes' text")
 }
 
