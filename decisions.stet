@@ -93,6 +93,7 @@ pub type Refusal =
   | total_is_not_one(Fraction)
   | two_values(Text)
   | unbalanced_figure(Text)
+  | overwritten_number(Text)
 
 pub Refusal is Shown {
   fn text(self) -> Text {
@@ -104,6 +105,8 @@ pub Refusal is Shown {
       :two_values(name) => "the figure \"{name}\" has two different values"
       :unbalanced_figure(name) =>
         "a chance node's probabilities wouldn't total 1 if the figure \"{name}\" moved"
+      :overwritten_number(label) =>
+        "a number of \"{label}\" was made with a figure, and then overwritten"
     }
   }
 }
