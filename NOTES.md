@@ -22,6 +22,7 @@ None.
     So is every running total, which is a line's percentage plus all those above it, from the exact one.
 11. A report has one line for each outcome or total, in the order of the exact list.
 12. A program that imports the package can be released, whichever calls it uses.
+13. A number that follows figures always equals the amount that I wrote, at their present values.
 
 ## Other rules
 - A negative probability is refused, even if the total is one.

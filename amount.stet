@@ -5,9 +5,12 @@ part of decisions
 // A fixed amount plus exact multiples of any figures, such as -100 - price. `present` is what it
 // comes to at the figures' present values.
 pub type Amount { pub readonly present: Fraction, terms: Terms }
+  claim @terms.come_to(@present)
 
 // The figures in an amount: the present value of each, and how many times the amount counts it.
-pub type Terms { figures: NameMap, multiples: NameMap }
+// `total` is what the whole amount comes to at those values.
+pub type Terms { figures: NameMap, multiples: NameMap, total: Frozen<Fraction>? }
+  claim (@total is none) == @figures.is_empty()
   claim every name: Text {
     (@multiples.value_of(name) is none) == (@figures.value_of(name) is none)
   }
@@ -15,7 +18,7 @@ pub type Terms { figures: NameMap, multiples: NameMap }
 pub fn Terms.empty() -> Terms {
   claim result.is_empty()
 
-  Terms { figures: NameMap.empty(), multiples: NameMap.empty() }
+  Terms { figures: NameMap.empty(), multiples: NameMap.empty(), total: none }
 }
 
 pub fn Amount.fixed(take value: Fraction) -> Amount {
@@ -38,7 +41,7 @@ pub fn Amount.figure(name: Str, take value: Fraction) -> Amount {
   var figures = NameMap.empty(), multiples = NameMap.empty()
   figures.put(name, value)
   multiples.put(name, Fraction.whole(1))
-  Amount { present: value, terms: Terms { figures, multiples } }
+  amount_of(value, figures, multiples)
 }
 
 // Fails if the two amounts give one name different values.
@@ -52,12 +55,11 @@ pub fn Amount.add(self, other: Amount) -> Amount fails Refusal {
       }
   }
 
-  terms = Terms {
-    figures: join_figures(@terms.figures, other.terms.figures),
-    multiples: add_multiples(@terms.multiples, other.terms.multiples),
-  }
-
-  Amount { present: @present.add(other.present), terms }
+  amount_of(
+    @present.add(other.present),
+    join_figures(@terms.figures, other.terms.figures),
+    add_multiples(@terms.multiples, other.terms.multiples),
+  )
 }
 
 pub fn Amount.sub(self, other: Amount) -> Amount fails Refusal {
@@ -110,7 +112,16 @@ pub fn Amount.mul(self, factor: Fraction) -> Amount {
     multiples.put(entry.name, entry.number.mul(factor))
   }
 
-  Amount { present: @present.mul(factor), terms: Terms { ..@terms, multiples } }
+  amount_of(@present.mul(factor), @terms.figures, multiples)
+}
+
+inline fn amount_of(
+  take present: Fraction,
+  take figures: NameMap,
+  take multiples: NameMap,
+) -> Amount {
+  total: Frozen<Fraction>? = if figures.is_empty() { none } else { Frozen.of(copy present) }
+  Amount { present, terms: Terms { figures, multiples, total } }
 }
 
 // This and `add_multiples` put the smaller map into the larger, so that adding a few figures to
@@ -190,7 +201,13 @@ fn multiple_in(multiples: NameMap, name: Str) -> Fraction {
 // The claims above are written in terms of these definitions, which are never compiled.
 
 spec fn Terms.is_empty(self) -> Bool {
-  every name: Text { @figures.value_of(name) is none }
+  @total is none and every name: Text { @figures.value_of(name) is none }
+}
+
+// The number is the amount that these terms are from. If that had no figures, any number will do.
+spec fn Terms.come_to(self, number: Fraction) -> Bool {
+  some(total) = @total else return true
+  total.value() == number.value()
 }
 
 spec fn Terms.multiple(self, name: Str) -> Rational { multiple_of(@multiples, name) }

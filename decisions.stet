@@ -45,6 +45,10 @@ pub data Option {
 }
 
 pub fn Option.new(take label: Text, take payoff: Amount, take then: Tree = Tree.end()) -> Option {
+  claim result.is_as_written()
+  claim result.payoff.value() == (old payoff).present.value()
+    and identical(result.payoff_terms, (old payoff).terms)
+
   Option { label, payoff: payoff.present, then, payoff_terms: payoff.terms }
 }
 
@@ -64,6 +68,12 @@ pub fn Event.new(
   take payoff: Amount = Amount.whole(0),
   take then: Tree = Tree.end(),
 ) -> Event {
+  claim result.is_as_written()
+  claim result.probability.value() == (old probability).present.value()
+    and identical(result.probability_terms, (old probability).terms)
+  claim result.payoff.value() == (old payoff).present.value()
+    and identical(result.payoff_terms, (old payoff).terms)
+
   Event {
     label,
     probability: probability.present,
@@ -80,6 +90,7 @@ pub fn Event.new(
 pub type Tree { node: Node, pub readonly expected_payoff: Fraction, figure_values: NameMap }
   claim @node.folds_to(@expected_payoff.value())
   claim @node.has_figures(@figure_values)
+  claim @node.is_as_written()
 
 type Node = end | choice(Choice) | chance(List<Event>)
 type Choice { options: List<Option>, best: Size } where best < options.size
@@ -123,7 +134,8 @@ pub fn Tree.choice(take options: List<Option>) -> Tree fails Refusal {
   claim succeeds
     == ((old options).size > 0
       and are_distinct((old options).map(each => each.label))
-      and options_agree(old options))
+      and options_agree(old options)
+      and every option in old options { option.is_as_written() })
   claim if succeeds {
     result.node is :choice(kept) and identical(kept.options, old options)
   }
@@ -169,7 +181,8 @@ pub fn Tree.chance(take events: List<Event>) -> Tree fails Refusal {
       and none_is_negative(given)
       and are_distinct(given.map(each => each.label))
       and events_agree(given)
-      and is_balanced(given))
+      and is_balanced(given)
+      and every event in given { event.is_as_written() })
   claim if succeeds { result.node is :chance(kept) and identical(kept, given) }
   claim if are_distinct(given.map(each => each.label))
       and events_agree(given)
@@ -236,6 +249,22 @@ spec fn Node.folds_to(self, worth: Rational) -> Bool {
       and total_probability(events) == one()
       and worth == mean_worth(events)
   }
+}
+
+// Each number that follows figures equals the amount that it was made from, at their present
+// values.
+spec fn Node.is_as_written(self) -> Bool {
+  match self {
+    :end => true
+    :choice(choice) => every option in choice.options { option.is_as_written() }
+    :chance(events) => every event in events { event.is_as_written() }
+  }
+}
+
+spec fn Option.is_as_written(self) -> Bool { @payoff_terms.come_to(@payoff) }
+
+spec fn Event.is_as_written(self) -> Bool {
+  @probability_terms.come_to(@probability) and @payoff_terms.come_to(@payoff)
 }
 
 spec fn Option.worth(self) -> Rational { @payoff.value().plus(@then.expected_payoff.value()) }

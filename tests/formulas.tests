@@ -94,7 +94,7 @@ pub fn Formula.follows(self, name: Str) -> Bool {
   @at(moved) != @at(first_values())
 }
 
-fn Formula.amount(self, values: Values) -> Amount {
+pub fn Formula.amount(self, values: Values) -> Amount {
   var total = Amount.fixed(@fixed)
   for (name, multiple) in @terms {
     total = total.add(Amount.figure(name, values[name]).mul(multiple))

@@ -1,6 +1,8 @@
 // A branch's fields are public, so its numbers can be written over before its node is made.
 
-import decisions { Amount, Event, Option, Refusal, Tree }
+import decisions { Amount, Event, Fraction, Option, Refusal, Tree }
+import random
+import ./formulas
 import ./samples { event, figure, number, option }
 
 fn replacing() -> Option { Option("replace", figure("price", "900").neg()) }
@@ -67,6 +69,43 @@ test "every other reason for refusing comes first, even on a later branch" {
   expect Tree.chance(events + [Event("melts", figure("p", "0"))]) fails :two_values("p")
   expect Tree.chance(events + [event("melts", "-1", "0")]) fails :negative_probability("melts")
   expect Tree.chance(events + [Event("melts", figure("q", "0"))]) fails :unbalanced_figure("q")
+}
+
+test "a node is refused just when a number with figures isn't what its formula gives" (seed: u64) {
+  var rng = random.new(seed)
+  values = formulas.first_values()
+  sketch = formulas.random_sketch(edit rng, :wide)
+  (:choice(branches) | :chance(branches)) = sketch else panic("a root has branches")
+  var events =
+    branches.map(b => Event(b.label, b.probability.amount(values), b.payoff.amount(values)))
+
+  // Swapping two probabilities leaves no other reason for refusing.
+  (i, j) = (rng.below(events.size), rng.below(events.size))
+  events[i].probability = branches[j].probability.at(values)
+  events[j].probability = branches[i].probability.at(values)
+  for _ in 0..rng.below(3) {
+    events[rng.below(events.size)].payoff = Fraction(rng.below(5) - 2, 2)
+  }
+
+  options = List.filled_by(branches.size, at => Option {
+    ..Option(branches[at].label, branches[at].payoff.amount(values)),
+    payoff: events[at].payoff,
+  })
+
+  var overwritten = List<Text>()
+  for at, branch in branches {
+    numbers = [(branch.probability, events[at].probability), (branch.payoff, events[at].payoff)]
+    if numbers.any(((formula, now)) => not formula.terms.is_empty() and formula.at(values) != now) {
+      overwritten.push(branch.label)
+    }
+  }
+
+  _ = (if sketch is :choice(_) { Tree.choice(options) } else { Tree.chance(events) }) catch e {
+    expect e is :overwritten_number(label) and overwritten.first() == label
+    return
+  }
+
+  expect overwritten.is_empty()
 }
 
 expect "{Refusal.overwritten_number("replace")}"
