@@ -33,6 +33,9 @@ None.
   refused, naming the figure, and so is a sum of two amounts that would.
 - A chance node is refused, naming the figure, if that figure's multiples in its probabilities don't
   total zero. If its present probabilities are wrong too, I'm told that first.
+- A node is refused, naming the first such branch, if a payoff or probability that was made with a figure
+  has been overwritten with a different number, even if that figure's multiple is 0. Every other reason
+  for refusing comes first.
 - Figures are listed in the order of their names' bytes, so "Z" comes before "a".
 - Setting a figure is refused if the tree has no such figure, or if any probability would become
   negative, even one that no plan reaches. The refusal gives that event's label.

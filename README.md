@@ -92,6 +92,10 @@ A name has one value throughout a tree, and a chance node has to total one whate
 values. A figure has no ranges if it's in an event's probability and again in that event's payoff or
 anywhere after it, since its boundaries needn't be fractions. Everything else works on such a tree.
 
+If you write a different number over a `payoff` or a `probability` that was made with a figure, its node
+is refused with `:overwritten_number`, which names the first such branch. Writing the same number changes
+nothing, so it still follows its figure. To fix a payoff, use `with_payoff`, or make the branch afresh.
+
 ## Calls
 
 Build a tree from its leaves up. A branch's `payoff` is 0 unless you give one, a cost is a negative
@@ -173,9 +177,12 @@ or run out of time, memory or stack, is only tested.
 - Every point in `break_evens` is right in that way, and no payoff that has one is left out.
 - `break_even` and `with_payoff` refuse a path exactly when it names no branch.
 - A chance node is accepted exactly when its probabilities total one, none is negative, its labels
-  differ, no name has two values in it, and each figure's multiples in its probabilities total zero. It
-  then holds the events just as they were given. A choice is accepted exactly when it has an option,
-  its labels differ and no name has two values in it.
+  differ, no name has two values in it, no number with a figure has been overwritten with another, and each
+  figure's multiples in its probabilities total zero. It then holds the events just as they were given. A
+  choice is accepted exactly when it has an option, its labels differ, no name has two values in it and no
+  payoff with a figure has been overwritten with another.
+- `Option(…)` and `Event(…)` put each amount in its place. In any tree, a number that follows figures
+  equals the amount that it was made from, at their present values.
 - Adding, subtracting, negating and multiplying amounts is exact, in their present values and in each
   figure's multiple. A sum is refused exactly when it would give one name two values.
 - `figures` lists just the figures that the tree uses, once each, with their values, in order of name.
@@ -201,7 +208,6 @@ The proofs rely on the claims of Stet's own packages `big` and `std`.
 - That ranges run from lowest to highest, that none is empty, and that neighbors have different plans.
 - The expected payoff at an end that doesn't belong to its range, and what a range's plan says about an
   event that's impossible throughout that range.
-- That `Option(…)` and `Event(…)` put each amount in its place.
 - Which reason a node's refusal gives, and which label, total, path or figure any refusal names.
 - Which of a report's percentages are rounded up, and how its payoffs and paths are written, including
   that a carriage return becomes a space.

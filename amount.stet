@@ -11,9 +11,7 @@ pub type Amount { pub readonly present: Fraction, terms: Terms }
 // `total` is what the whole amount comes to at those values.
 pub type Terms { figures: NameMap, multiples: NameMap, total: Frozen<Fraction>? }
   claim (@total is none) == @figures.is_empty()
-  claim every name: Text {
-    (@multiples.value_of(name) is none) == (@figures.value_of(name) is none)
-  }
+  claim have_the_same_names(@figures, @multiples)
 
 pub fn Terms.empty() -> Terms {
   claim result.is_empty()
@@ -115,13 +113,15 @@ pub fn Amount.mul(self, factor: Fraction) -> Amount {
   amount_of(@present.mul(factor), @terms.figures, multiples)
 }
 
-inline fn amount_of(
-  take present: Fraction,
-  take figures: NameMap,
-  take multiples: NameMap,
-) -> Amount {
+fn amount_of(take present: Fraction, take figures: NameMap, take multiples: NameMap) -> Amount {
+  proved require have_the_same_names(figures, multiples)
+
   total: Frozen<Fraction>? = if figures.is_empty() { none } else { Frozen.of(copy present) }
   Amount { present, terms: Terms { figures, multiples, total } }
+}
+
+fn Terms.differ_from(self, number: Fraction) -> Bool {
+  @total is some(total) and total.compare(number) != 0
 }
 
 // This and `add_multiples` put the smaller map into the larger, so that adding a few figures to
@@ -221,6 +221,10 @@ spec fn agree(a: NameMap, b: NameMap) -> Bool {
   every name: Text {
     a.value_of(name) is none or b.value_of(name) is none or a.value_of(name) == b.value_of(name)
   }
+}
+
+spec fn have_the_same_names(a: NameMap, b: NameMap) -> Bool {
+  every name: Text { (a.value_of(name) is none) == (b.value_of(name) is none) }
 }
 
 spec fn is_union(joined: NameMap, a: NameMap, b: NameMap) -> Bool {

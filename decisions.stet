@@ -37,6 +37,7 @@ pub type NotAFraction = fraction.NotAFraction
 //
 // A branch's numbers are always its whole present amounts, and its terms say how they move with the
 // figures. So leave the terms to `Option.new` and `Event.new`, which work both out from an Amount.
+// If a number that has figures is then overwritten with a different one, its node is refused.
 pub data Option {
   label: Text,
   payoff: Fraction = Fraction.whole(0),
@@ -143,6 +144,9 @@ pub fn Tree.choice(take options: List<Option>) -> Tree fails Refusal {
   if options.is_empty() { fail :no_options }
   refuse_repeats(options.map(option => option.label))
   figure_values = figures_of_options(options)
+  if options.first_where(each => each.is_overwritten()) is some(option) {
+    fail :overwritten_number(option.label)
+  }
 
   var best: Size = 0, highest = options[0].expected_payoff()
   for at in 1..options.size {
@@ -205,6 +209,10 @@ pub fn Tree.chance(take events: List<Event>) -> Tree fails Refusal {
 
   if total.compare(Fraction.whole(1)) != 0 { fail :total_is_not_one(total) }
   refuse_unbalanced(events)
+  if events.first_where(each => each.is_overwritten()) is some(event) {
+    fail :overwritten_number(event.label)
+  }
+
   Tree { node: :chance(events), expected_payoff, figure_values }
 }
 
@@ -220,6 +228,18 @@ pub fn Event.expected_payoff(self) -> Fraction {
   claim result.value() == @worth()
 
   @payoff.add(@then.expected_payoff)
+}
+
+fn Option.is_overwritten(self) -> Bool {
+  claim result == not @is_as_written()
+
+  @payoff_terms.differ_from(@payoff)
+}
+
+fn Event.is_overwritten(self) -> Bool {
+  claim result == not @is_as_written()
+
+  @probability_terms.differ_from(@probability) or @payoff_terms.differ_from(@payoff)
 }
 
 // Plans and paths name branches by their labels, so a repeated one would be ambiguous.

@@ -71,7 +71,9 @@ fn Tree.moved(take self, move: Move) -> Tree fails Refusal {
       for at, edit option in options {
         // The options so far have moved, and nothing after them has been refused.
         invariant every i in 0..at {
-          move.turns_option(before[i], options[i]) and before[i].then.allows_shift(move.name, shift)
+          move.turns_option(before[i], options[i])
+            and before[i].then.allows_shift(move.name, shift)
+            and options[i].is_as_written()
         }
 
         move.apply(edit option.payoff, edit option.payoff_terms)
@@ -88,7 +90,9 @@ fn Tree.moved(take self, move: Move) -> Tree fails Refusal {
       var events = listed
       for at, edit event in events {
         invariant every i in 0..at {
-          move.turns_event(before[i], events[i]) and before[i].then.allows_shift(move.name, shift)
+          move.turns_event(before[i], events[i])
+            and before[i].then.allows_shift(move.name, shift)
+            and events[i].is_as_written()
         }
 
         move.apply(edit event.probability, edit event.probability_terms)
@@ -105,6 +109,7 @@ fn Tree.moved(take self, move: Move) -> Tree fails Refusal {
 fn Move.apply(self, edit present: Fraction, edit terms: Terms) {
   claim present.value() == (old terms).shifted((old present).value(), @name, @shift.value())
   claim @turns_terms(old terms, terms)
+  claim if (old terms).come_to(old present) { terms.come_to(present) }
 
   proof rational.identities(@shift.value())
   proof rational.identities(present.value())
@@ -112,6 +117,7 @@ fn Move.apply(self, edit present: Fraction, edit terms: Terms) {
   multiple = terms.multiples.get(@name) else return
   present = present.add(multiple.mul(@shift))
   terms.figures.put(@name, @value)
+  terms.total = Frozen.of(copy present)
 }
 
 fn figures_of_options(options: [Option]) -> NameMap fails Refusal {
