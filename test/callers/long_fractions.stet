@@ -1,0 +1,42 @@
+// Trees whose fractions have thousands of digits. test/long_fractions.sh times each of them.
+import decisions { Amount, End, Event, Fraction, Option, Tree }
+
+fn check(holds: Bool, what: Str) {
+  if not holds { panic("wrong {what}") }
+}
+
+// Keeping the machine on day d pays x - d, and then it may fail. So it's worth keeping until day x.
+fn keep_or_sell(days: Size) {
+  x = Amount.figure("x", Fraction.whole(10))
+  var tree = Tree.end()
+  for day in reverse 0..days {
+    next = Tree.chance([
+      Event { label: "fails", probability: Fraction(1, 1000) },
+      Event { label: "runs", probability: Fraction(999, 1000), then: tree },
+    ])
+
+    tree = Tree.choice([Option { label: "sell" }, Option("keep", x.sub(Amount.whole(day)), next)])
+  }
+
+  ranges = tree.ranges("x")
+  check(ranges.size == days + 1, "count of ranges")
+  check(ranges[0].low is none and ranges[days].high is none, "outer ends")
+  check(ranges[3].high?.expected_payoff == Fraction.parse("5.996001"), "expected payoff")
+
+  var expected_payoff = Fraction.whole(0)
+  for day in 0..days {
+    value = Fraction.whole(day)
+    expected_payoff = value.add(expected_payoff.mul(Fraction(999, 1000)))
+    end = End { value, is_included: true, expected_payoff: copy expected_payoff }
+    check(ranges[day].high == end, "high end")
+    check(ranges[day + 1].low == End { ..end, is_included: false }, "low end")
+  }
+}
+
+fn main() {
+  [name] = Env.args() else panic("give the name of one case")
+  match "{name}" {
+    "keep_or_sell" => keep_or_sell(1825)
+    else => panic("there's no such case")
+  }
+}
