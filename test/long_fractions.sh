@@ -12,3 +12,4 @@ within() {
 }
 
 within 30 keep_or_sell
+for twist in aging costly_failure falling_figure; do within 15 $twist; done

@@ -33,10 +33,37 @@ fn keep_or_sell(days: Size) {
   }
 }
 
+// What else can make the fractions long, or change which lines are compared.
+type Twist = aging | costly_failure | falling_figure
+
+fn twisted_keep_or_sell(days: Size, twist: Twist) {
+  x = Amount.figure("x", Fraction(1, 3))
+  income = if twist is :falling_figure { x.neg() } else { x }
+  cost = if twist is :costly_failure { Amount.whole(-500).sub(income) } else { Amount.whole(0) }
+  var tree = Tree.end()
+  for day in reverse 0..days {
+    risk = if twist is :aging { Fraction(day + 1, 100_000) } else { Fraction(1, 1000) }
+    next = Tree.chance([
+      Event { label: "runs", probability: Fraction.whole(1).sub(risk), then: tree },
+      Event("fails", Amount.fixed(risk), copy cost),
+    ])
+
+    tree = Tree.choice([
+      Option("keep", income.sub(Amount.whole(day)), next),
+      Option { label: "sell", payoff: Fraction(days - day, 3) },
+    ])
+  }
+
+  ranges = tree.ranges("x")
+  check(ranges.size == days + 1, "count of ranges")
+  end = ranges[days / 2].high else panic("a middle range has two ends")
+  check(tree.with_figure("x", end.value).expected_payoff == end.expected_payoff, "expected payoff")
+}
+
 fn main() {
   [name] = Env.args() else panic("give the name of one case")
   match "{name}" {
     "keep_or_sell" => keep_or_sell(1825)
-    else => panic("there's no such case")
+    else => twisted_keep_or_sell(1100, Twist.from_name("{name}") else panic("there's no such case"))
   }
 }
