@@ -5,7 +5,7 @@
 
 part proofs/curve
 
-import ./fraction { Fraction }
+import ./fraction { Fraction, Unreduced }
 import ./rational { Rational, zero }
 
 // A place that splits the shifts in two. No shift is on a cut, so each boundary has one owner.
@@ -39,6 +39,32 @@ pub fn Span.narrow_to(edit self, other: Span) {
 
   if @from.precedes(other.from) { @from = other.from }
   if other.until.precedes(@until) { @until = other.until }
+}
+
+// Returns the bottom or the top for a shift that's beyond that end of the span. Within the span,
+// that does as well as a cut beside the shift, and it saves finding the shift's lowest terms.
+fn Span.side_of(self, shift: Unreduced) -> Cut? {
+  claim every x: Rational {
+    if result is some(side) and @has(x) {
+      side.is_below(x) == shift.value().at_most(x)
+        and side.is_below(x) == shift.value().less_than(x)
+    }
+  } by {
+    rational.order_is_total(x, shift.value())
+    if @from is :just_below(low) | :just_above(low) {
+      rational.order_is_total(low.value(), x)
+      rational.order_is_transitive(low.value(), x, shift.value())
+    }
+
+    if @until is :just_below(high) | :just_above(high) {
+      rational.order_is_total(high.value(), x)
+      rational.order_is_transitive(shift.value(), x, high.value())
+    }
+  }
+
+  if @from is :just_below(low) | :just_above(low) and shift.compare(low) < 0 { return :bottom }
+  if @until is :just_below(high) | :just_above(high) and shift.compare(high) > 0 { return :top }
+  none
 }
 
 // A number that's `present` now, and rises by `slope` for each unit of shift.
@@ -86,13 +112,15 @@ pub fn Line.mul(self, factor: Fraction) -> Line {
   Line { present: @present.mul(factor), slope: @slope.mul(factor) }
 }
 
-// Returns the shifts at which the line is 0 or more.
-pub fn Line.where_not_negative(self) -> Span {
-  claim every x: Rational { result.has(x) == zero().at_most(@value_at(x)) }
+// Returns the shifts at which the line is 0 or more. The answer is only right within the span.
+pub fn Line.where_not_negative(self, span: Span = Span {}) -> Span {
+  claim every x: Rational {
+    if span.has(x) { result.has(x) == zero().at_most(@value_at(x)) }
+  }
 
   proof level_line_stays(self)
 
-  root = @present.neg().div(@slope) else {
+  root = fraction.quotient(@present.neg(), @slope) else {
     return if @present.sign() < 0 { Span { from: :top } } else { Span {} }
   }
 
@@ -108,9 +136,9 @@ pub fn Line.where_not_negative(self) -> Span {
   }
 
   if @slope.sign() > 0 {
-    Span { from: :just_below(root) }
+    Span { from: span.side_of(root) else :just_below(root.reduced()) }
   } else {
-    Span { until: :just_above(root) }
+    Span { until: span.side_of(root) else :just_above(root.reduced()) }
   }
 }
 
@@ -247,7 +275,8 @@ fn higher(first: [Piece], second: [Piece]) -> Curve {
     spec before = merged
     spec old_i = i
     spec old_j = j
-    lead = first[i].worth.sub(second[j].worth).where_not_negative()
+    span = Span { from: copy from, until: earlier(first[i].until, second[j].until) }
+    lead = first[i].worth.sub(second[j].worth).where_not_negative(span)
     (source, change) = if from.precedes(lead.from) {
       (Source.second(j), lead.from)
     } else if from.precedes(lead.until) {
@@ -256,7 +285,7 @@ fn higher(first: [Piece], second: [Piece]) -> Curve {
       (Source.second(j), Cut.top)
     }
 
-    until = earlier(change, earlier(first[i].until, second[j].until))
+    until = earlier(change, span.until)
 
     // The winner's piece carries on past the end of a loser's.
     if source == previous {

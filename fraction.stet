@@ -1,5 +1,7 @@
 // Exact fractions of any size, for payoffs and probabilities.
 
+part unreduced
+
 import big { Integer, Nat }
 import system
 import ./rational { Rational, ratio, zero }
@@ -106,25 +108,23 @@ pub fn Fraction.neg(self) -> Fraction {
 pub fn Fraction.add(self, other: Fraction) -> Fraction {
   claim result.value() == @value().plus(other.value())
 
+  proof rational.identities(@value())
+  proof rational.identities(other.value())
+  if other.is_zero() { return self }
+  if @is_zero() { return other }
+
   (mine, theirs, common) = cancel(@denominator, other.denominator)
   sum = @numerator.mul(theirs).add(other.numerator.mul(mine))
-  (numerator, rest, _) = cancel(sum, common)
+  (numerator, rest, divisor) = cancel(sum, common)
   denominator = mine.mul(theirs).mul(rest)
   proof {
-    (a, b) = (@numerator.value(), @denominator.value())
-    (c, d) = (other.numerator.value(), other.denominator.value())
-    rational.sum_of_ratios(a, b, c, d)
-    rational.equal_ratios(
-      sum.value(),
-      mine.value() * theirs.value() * common.value(),
-      a * d + c * b,
-      b * d,
-    )
-    rational.equal_ratios(
-      sum.value(),
-      mine.value() * theirs.value() * common.value(),
+    (a, c) = (@numerator.value(), other.numerator.value())
+    rational.sum_over_common_factor(a, mine.value(), c, theirs.value(), common.value())
+    rational.common_factor_cancels(
       numerator.value(),
-      denominator.value(),
+      mine.value() * theirs.value(),
+      rest.value(),
+      divisor.value(),
     )
   }
 
@@ -184,7 +184,10 @@ fn cancel(a: Integer, b: Integer) -> (Integer, Integer, Integer) {
   claim result.1.value() * result.2.value() == b.value()
   claim result.1.value() > 0 and result.2.value() > 0
 
+  // Even dividing by 1 takes a pass over a long number.
+  if a.to_int() == 1 or b.to_int() == 1 { return (copy a, copy b, Integer.from_int(1)) }
   divisor = a.magnitude.gcd(b.magnitude).to_integer()
+  if divisor.to_int() == 1 { return (copy a, copy b, divisor) }
   (divide_exactly(a, divisor), divide_exactly(b, divisor), divisor)
 }
 

@@ -151,3 +151,18 @@ test "to_fixed gives the nearest decimal" (top: Small, bottom: Positive, places:
 
 expect "{ZeroDenominator {}}" == "a fraction can't have a denominator of zero"
 expect "{NotAFraction { text: "1e3" }}" == `"1e3" isn't a number such as 12, -0.75, 3/4 or 7.5%`
+
+test "an unreduced quotient compares and reduces as the fraction does" (
+  a: Factors,
+  b: Factors,
+  c: Factors,
+  d: Factors,
+) {
+  x = each(Fraction.whole(0), Fraction.from_big(product(a), product(b)))
+  y = Fraction.from_big(product(c), product(d))
+  expect quotient(x, Fraction.whole(0)) is none
+
+  found = quotient(x.mul(y), y) else panic("a product isn't zero")
+  expect found.reduced() == x
+  expect found.compare(x) == 0 and found.compare(y) == x.compare(y)
+}

@@ -107,6 +107,27 @@ pub proof fn sum_of_ratios(a: Int, b: Int, c: Int, d: Int) {
   equal_ratios(x.top * y.bottom + y.top * x.bottom, x.bottom * y.bottom, a * d + c * b, b * d)
 }
 
+pub proof fn sum_over_common_factor(a: Int, b: Int, c: Int, d: Int, common: Int) {
+  require b > 0, d > 0, common > 0
+  claim b * d * common > 0
+  claim ratio(a, b * common).plus(ratio(c, d * common)) == ratio(a * d + c * b, b * d * common)
+
+  sum_of_ratios(a, b * common, c, d * common)
+  equal_ratios(
+    a * (d * common) + c * (b * common),
+    (b * common) * (d * common),
+    a * d + c * b,
+    b * d * common,
+  )
+}
+
+pub proof fn common_factor_cancels(a: Int, b: Int, c: Int, common: Int) {
+  require b > 0, c > 0, common > 0
+  claim ratio(a * common, b * (c * common)) == ratio(a, b * c)
+
+  equal_ratios(a * common, b * (c * common), a, b * c)
+}
+
 pub proof fn negation_of_ratio(a: Int, b: Int) {
   require b > 0
   claim ratio(a, b).negated() == ratio(-a, b)
