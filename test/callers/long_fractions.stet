@@ -60,10 +60,44 @@ fn twisted_keep_or_sell(days: Size, twist: Twist) {
   check(tree.with_figure("x", end.value).expected_payoff == end.expected_payoff, "expected payoff")
 }
 
+// An event for each count of buyers, who buy independently and pay 25 each.
+fn buyers(customers: Size, chance: Fraction) -> List<Event> {
+  miss = Fraction.whole(1).sub(chance)
+  odds = chance.div(miss) else panic("a sale isn't certain")
+  var events = List<Event>(), probability = Fraction.whole(1)
+  for _ in 0..customers { probability = probability.mul(miss) }
+  for count in 0..=customers {
+    payoff = Fraction.whole(25 * count)
+    events.push(Event { label: "{count}", probability: copy probability, payoff })
+    probability = probability.mul(odds.mul(Fraction(customers - count, count + 1)))
+  }
+
+  events
+}
+
+fn many_customers() {
+  var events = buyers(10_000, Fraction.parse("13.7%"))
+  loss = events[0].probability.mul(Fraction.whole(100))
+  tree = Tree.chance(copy events)
+  check(tree.expected_payoff == Fraction.whole(34_250), "expected payoff")
+
+  changed = tree.with_payoff(["0"], Fraction.whole(-100))
+  check(changed.expected_payoff == Fraction.whole(34_250).sub(loss), "changed payoff")
+
+  everyone = events.pop() else panic("there are events")
+  _ = Tree.chance(events) catch e {
+    check(e == :total_is_not_one(Fraction.whole(1).sub(everyone.probability)), "refusal")
+    return
+  }
+
+  panic("a node that lacks an event was accepted")
+}
+
 fn main() {
   [name] = Env.args() else panic("give the name of one case")
   match "{name}" {
     "keep_or_sell" => keep_or_sell(1825)
+    "many_customers" => many_customers()
     else => twisted_keep_or_sell(1100, Twist.from_name("{name}") else panic("there's no such case"))
   }
 }
