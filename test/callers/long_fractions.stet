@@ -93,11 +93,36 @@ fn many_customers() {
   panic("a node that lacks an event was accepted")
 }
 
+// Either of two markets is as likely, and their denominators have next to nothing in common.
+fn two_markets() {
+  good = buyers(7000, Fraction(3, 7)).map(event => Event { ..event, label: "good {event.label}" })
+  var events = buyers(7000, Fraction.parse("13.7%")) + good
+  for edit event in events { event.probability = event.probability.mul(Fraction(1, 2)) }
+  check(Tree.chance(events).expected_payoff == Fraction(25 * (959 + 3000), 2), "expected payoff")
+}
+
+// An event for each day on which a machine may fail, so that each denominator is longer than the
+// last. It earns 1 for each day that it starts.
+fn days_to_failure() {
+  var events = List<Event>(), running = Fraction.whole(1)
+  for day in 1..=10_000 {
+    probability = running.mul(Fraction(1, 1000))
+    events.push(Event { label: "{day}", probability, payoff: Fraction.whole(day) })
+    running = running.mul(Fraction(999, 1000))
+  }
+
+  events.push(Event { label: "later", probability: running, payoff: Fraction.whole(11_000) })
+  check(Tree.chance(events.reversed()).expected_payoff == Fraction.whole(1000), "reversed payoff")
+  check(Tree.chance(events).expected_payoff == Fraction.whole(1000), "expected payoff")
+}
+
 fn main() {
   [name] = Env.args() else panic("give the name of one case")
   match "{name}" {
     "keep_or_sell" => keep_or_sell(1825)
     "many_customers" => many_customers()
+    "two_markets" => two_markets()
+    "days_to_failure" => days_to_failure()
     else => twisted_keep_or_sell(1100, Twist.from_name("{name}") else panic("there's no such case"))
   }
 }
