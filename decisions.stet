@@ -11,6 +11,7 @@ part what_if
 part figures
 part ranges
 part break_even
+part proofs/decisions
 part proofs/plan
 part proofs/outcomes
 part proofs/report
@@ -22,7 +23,7 @@ part proofs/figures
 part proofs/ranges
 
 import ./curve { Curve, Cut, Pick, Picks, Piece, Span }
-import ./fraction
+import ./fraction { Unreduced }
 import ./name_map { NameMap }
 import ./percent
 import ./rational { one, zero }
@@ -197,23 +198,42 @@ pub fn Tree.chance(take events: List<Event>) -> Tree fails Refusal {
   refuse_repeats(events.map(event => event.label))
   figure_values = figures_of_events(events)
 
-  var total = Fraction.whole(0), expected_payoff = Fraction.whole(0)
-  for at, event in events {
-    invariant total.value() == total_probability(events[..at])
-    invariant expected_payoff.value() == mean_worth(events[..at])
-
-    if event.probability.sign() < 0 { fail :negative_probability(event.label) }
-    total = total.add(event.probability)
-    expected_payoff = expected_payoff.add(event.probability.mul(event.expected_payoff()))
+  if events.first_where(each => each.probability.sign() < 0) is some(event) {
+    fail :negative_probability(event.label)
   }
 
-  if total.compare(Fraction.whole(1)) != 0 { fail :total_is_not_one(total) }
+  (total, mean) = total_and_mean(events)
+  if total.compare(Fraction.whole(1)) != 0 { fail :total_is_not_one(total.reduced()) }
   refuse_unbalanced(events)
   if events.first_where(each => each.is_overwritten()) is some(event) {
     fail :overwritten_number(event.label)
   }
 
-  Tree { node: :chance(events), expected_payoff, figure_values }
+  Tree { node: :chance(events), expected_payoff: mean.reduced(), figure_values }
+}
+
+// Returns the events' total probability, and their weighted worth. Neighbors tend to have much the
+// same denominators, and those are quick to add, so this adds up each half first.
+fn total_and_mean(events: [Event]) -> (Unreduced, Unreduced) {
+  decreases events.size
+  claim result.0.value() == total_probability(events) and result.1.value() == mean_worth(events)
+
+  if events.is_empty() {
+    return (Unreduced(Fraction.whole(0)), Unreduced(Fraction.whole(0)))
+  }
+
+  if events is [event] {
+    share = event.probability.mul(event.expected_payoff())
+    proof rational.identities(event.probability.value())
+    proof rational.identities(share.value())
+    return (Unreduced(copy event.probability), Unreduced(share))
+  }
+
+  half = events.size / 2
+  proof totals_split(events, half)
+  (first_total, first_mean) = total_and_mean(events[..half])
+  (second_total, second_mean) = total_and_mean(events[half..])
+  (first_total.add(second_total), first_mean.add(second_mean))
 }
 
 // What you can expect if you take this option, and follow the best plan from there.

@@ -166,3 +166,16 @@ test "an unreduced quotient compares and reduces as the fraction does" (
   expect found.reduced() == x
   expect found.compare(x) == 0 and found.compare(y) == x.compare(y)
 }
+
+test "an unreduced sum reduces to the sum of the fractions" (
+  terms: List<(Small, Factors)>,
+  shared: Factors,
+) {
+  var sum = Fraction.whole(0), unreduced = Unreduced(Fraction.whole(0))
+  for (top, own) in terms {
+    term = Fraction.from_big(Integer.from_int(top), product(own).mul(product(shared)))
+    sum = sum.add(term)
+    unreduced = unreduced.add(Unreduced(term))
+    expect (copy unreduced).reduced() == sum
+  }
+}

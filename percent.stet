@@ -3,7 +3,7 @@
 part proofs/percent
 
 import big { Integer }
-import ./fraction { Fraction, fixed_point, is_decimal, power_of_ten, units_in }
+import ./fraction { Fraction, Unreduced, fixed_point, is_decimal, power_of_ten, units_in }
 import ./rational { Rational, one, ratio, zero }
 
 // Returns each chance as a percentage with this many places, such as "45.0". They must total one.
@@ -167,7 +167,7 @@ fn running_totals(chances: [Fraction], whole: Integer) -> List<Rounded> {
 
   fine = whole.mul_int(1 << 62)
   var totals = List<Rounded>(), low = Integer.from_int(0)
-  var exact = Fraction.whole(0), added: Size = 0
+  var exact = Unreduced(Fraction.whole(0)), added: Size = 0
   for at, chance in chances[..chances.size - 1] {
     invariant totals.size == at
     invariant every i in 0..at { totals[i].is_of(total(chances[..i + 1]), whole.value()) }
@@ -219,11 +219,11 @@ fn running_totals(chances: [Fraction], whole: Integer) -> List<Rounded> {
     while added <= at {
       invariant added <= at + 1 and exact.value() == total(chances[..added])
 
-      exact = exact.add(chances[added])
+      exact = exact.add(Unreduced(copy chances[added]))
       added += 1
     }
 
-    totals.push(round(exact.numerator, exact.denominator, whole))
+    totals.push(round(exact.top, exact.bottom, whole))
   }
 
   // The last total is known to be one.

@@ -7,10 +7,53 @@
 
 part of fraction
 
-pub type Unreduced { top: Integer, bottom: Integer }
+// `is_lowest` is true if the terms are known to be the lowest already.
+pub type Unreduced {
+  pub readonly top: Integer,
+  pub readonly bottom: Integer,
+  is_lowest: Bool = false,
+}
   claim @bottom.value() > 0
 
 pub spec fn Unreduced.value(self) -> Rational { ratio(@top.value(), @bottom.value()) }
+
+pub fn Unreduced.new(take number: Fraction) -> Unreduced {
+  claim result.value() == (old number).value()
+
+  Unreduced { top: number.numerator, bottom: number.denominator, is_lowest: true }
+}
+
+// The sum is only left unreduced if the common part of the denominators is most of its own.
+// Otherwise they could pile up, as in 1/2 + 1/6 + 1/12 + …, whose totals are all short.
+pub fn Unreduced.add(take self, take other: Unreduced) -> Unreduced {
+  claim result.value() == (old self).value().plus((old other).value())
+
+  proof rational.identities(@value())
+  proof rational.identities(other.value())
+  if other.is_zero() { return self }
+  if @is_zero() { return other }
+
+  (mine, theirs, common) = cancel(@bottom, other.bottom)
+  if common.magnitude.bit_length() < mine.magnitude.bit_length() + theirs.magnitude.bit_length() {
+    return Unreduced(@reduced().add(other.reduced()))
+  }
+
+  proof rational.sum_over_common_factor(
+    @top.value(),
+    mine.value(),
+    other.top.value(),
+    theirs.value(),
+    common.value(),
+  )
+  Unreduced { top: @top.mul(theirs).add(other.top.mul(mine)), bottom: mine.mul(theirs).mul(common) }
+}
+
+fn Unreduced.is_zero(self) -> Bool {
+  claim if result { @value() == zero() }
+
+  proof rational.equal_ratios(0, @bottom.value(), 0, 1)
+  @top.is_zero()
+}
 
 // Returns none if the divisor is zero.
 pub fn quotient(dividend: Fraction, divisor: Fraction) -> Unreduced? {
@@ -35,20 +78,23 @@ pub fn quotient(dividend: Fraction, divisor: Fraction) -> Unreduced? {
 // Returns -1, 0 or 1, as this is less than, equal to or greater than the fraction.
 pub fn Unreduced.compare(self, other: Fraction) -> Int {
   claim (result < 0) == @value().less_than(other.value())
+  claim (result == 0) == (@value() == other.value())
   claim (result > 0) == other.value().less_than(@value())
 
   proof {
     (c, d) = (other.numerator.value(), other.denominator.value())
     rational.order_of_ratios(@top.value(), @bottom.value(), c, d)
     rational.order_of_ratios(c, d, @top.value(), @bottom.value())
+    rational.order_is_total(@value(), other.value())
   }
 
   @top.mul(other.denominator).compare(other.numerator.mul(@bottom))
 }
 
-pub fn Unreduced.reduced(self) -> Fraction {
-  claim result.value() == @value()
+pub fn Unreduced.reduced(take self) -> Fraction {
+  claim result.value() == (old self).value()
 
+  if @is_lowest { return Fraction { numerator: @top, denominator: @bottom } }
   (numerator, denominator, _) = cancel(@top, @bottom)
   proof rational.equal_ratios(numerator.value(), denominator.value(), @top.value(), @bottom.value())
   Fraction { numerator, denominator }

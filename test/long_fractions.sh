@@ -13,4 +13,4 @@ within() {
 
 within 30 keep_or_sell
 for twist in aging costly_failure falling_figure; do within 15 $twist; done
-for node in many_customers two_markets days_to_failure; do within 10 $node; done
+for node in many_customers two_markets days_to_failure unlike_denominators; do within 10 $node; done

@@ -116,11 +116,24 @@ fn days_to_failure() {
   check(Tree.chance(events).expected_payoff == Fraction.whole(1000), "expected payoff")
 }
 
+// Every running total of these is short, but their least common denominator is very long.
+fn unlike_denominators() {
+  count = 300_000
+  events = List.filled_by(count, n => Event {
+    label: "{n}",
+    probability: Fraction(1, if n == 0 { count } else { n * (n + 1) }),
+    payoff: Fraction.whole(7),
+  })
+
+  check(Tree.chance(events).expected_payoff == Fraction.whole(7), "expected payoff")
+}
+
 fn main() {
   [name] = Env.args() else panic("give the name of one case")
   match "{name}" {
     "keep_or_sell" => keep_or_sell(1825)
     "many_customers" => many_customers()
+    "unlike_denominators" => unlike_denominators()
     "two_markets" => two_markets()
     "days_to_failure" => days_to_failure()
     else => twisted_keep_or_sell(1100, Twist.from_name("{name}") else panic("there's no such case"))
