@@ -23,8 +23,8 @@ pub fn Unreduced.new(take number: Fraction) -> Unreduced {
   Unreduced { top: number.numerator, bottom: number.denominator, is_lowest: true }
 }
 
-// The sum is only left unreduced if the common part of the denominators is most of its own.
-// Otherwise they could pile up, as in 1/2 + 1/6 + 1/12 + …, whose totals are all short.
+// The sum is only left unreduced if the denominators are nearly all common. Otherwise they could
+// pile up, as in 1/2 + 1/6 + 1/12 + …, whose totals are all short.
 pub fn Unreduced.add(take self, take other: Unreduced) -> Unreduced {
   claim result.value() == (old self).value().plus((old other).value())
 
@@ -34,7 +34,8 @@ pub fn Unreduced.add(take self, take other: Unreduced) -> Unreduced {
   if @is_zero() { return other }
 
   (mine, theirs, common) = cancel(@bottom, other.bottom)
-  if common.magnitude.bit_length() < mine.magnitude.bit_length() + theirs.magnitude.bit_length() {
+  unshared_bits = mine.magnitude.bit_length() + theirs.magnitude.bit_length()
+  if common.magnitude.bit_length() < 8 * unshared_bits {
     return Unreduced(@reduced().add(other.reduced()))
   }
 
