@@ -2,6 +2,8 @@
 
 part of decisions
 
+import hint
+
 pub data Figure { name: Text, value: Fraction }
 pub data NoSuchFigure { name: Text }
 
@@ -111,6 +113,7 @@ fn Move.apply(self, edit present: Fraction, edit terms: Terms) {
   claim @turns_terms(old terms, terms)
   claim if (old terms).come_to(old present) { terms.come_to(present) }
 
+  hint.no_inline()  // The recursion's frames have to be small for a deep tree to fit on the stack.
   proof rational.identities(@shift.value())
   proof rational.identities(present.value())
 

@@ -194,6 +194,7 @@ fn Event.narrow(self, name: Str, edit allowed: Span) fails CompoundedFigure {
     }
   }
 
+  hint.no_inline()  // The recursion's frames have to be small for a deep tree to fit on the stack.
   prove every x: Rational {
     @probability.value().plus(zero().times(x)) == @probability.value()
   } by {
