@@ -75,3 +75,5 @@ None.
 - A report's percentages total exactly 100. So equal chances may differ by one in the last place, as may
   one chance in the outcomes and the spread.
 - In a report, LF, CR and CR LF in a label become a space. Rarer line breaks are left in.
+- A long keep-or-sell option that never wins, daily discounting, and more places after a long run of
+  chances may stay slow. README.md gives those limits.

@@ -128,20 +128,35 @@ costs more:
   `outcomes` takes 2 GB, and twice the depth takes four times as much. `break_evens` grows in the same
   way, and so does a printed plan's indentation. `spread` needs only 24 MB for that tree.
 - Exact probabilities get longer as they're multiplied. After 3,650 chances of 99.9% in a row, `spread`
-  takes about 2 seconds to add up the outcomes that pay the same, and after 7,300 about 15.
+  takes about a second to add up the outcomes that pay the same, and after 7,300 about 7.
 - The walks are recursive. 100,000 levels fit on a program's stack, and 150,000 can end in a panic.
 - A subtree that you use twice is copied, and counts twice. So 23 rounds, each with two events that both
   lead to the next round, are 17 million branches and take 6 GB.
 
-`spread_text` takes about 0.2 seconds for 100,000 lines, and 3 for a million. Rounding long
-probabilities adds about a second after those 3,650 chances in a row, and 4 after 7,300.
-`outcomes_text` needs the memory of `outcomes`, and that of its text.
+A chance node with an event for each count of buyers among 10,000 customers takes half a second to make,
+and as long for each change. Its reports take 10 seconds. Other sums of its probabilities are slower:
+`spread` takes 45 seconds if the events all pay the same, and `ranges` takes 90 if they follow the figure.
+
+`spread_text` takes about 0.2 seconds for 100,000 lines, and 2 for a million. `outcomes_text` needs the
+memory of `outcomes`, and that of its text.
 
 `ranges` takes under a tenth of a second for 1,000 options that each win somewhere, and about 3 seconds
 for 100,000, or for a shallow tree of a million branches with 1,000 ranges. Each range carries its whole
 plan, so many ranges with large plans cost more. A keep-or-sell tree of 3,650 days, with a range for
-each day, takes 16 seconds and 650 MB, and 3,000 events that each lead to a choice with a boundary of
-its own take 1.5 GB.
+each day, takes 5 seconds and 650 MB, and 3,000 events that each lead to a choice with a boundary of
+its own take 1.5 GB. With a 0.1% chance of failure each day, a keep-or-sell tree takes 12 seconds and
+560 MB for 1,825 days, and 100 seconds and 2.2 GB for 3,650.
+
+These are slow too:
+
+- **A long keep-or-sell option that never wins.** `ranges` still works out all of its boundaries. That
+  takes 4 seconds and 220 MB for 3,650 days, and 37 seconds and 1.9 GB for 10,950.
+- **Daily discounting.** With a 99.9% chance of going on each day, and payoffs discounted by 7300/7301, a
+  keep-or-sell tree of 7,300 days takes 38 seconds to build, 30 for `spread` and 20 for its deepest
+  `break_even`, in 1 GB. With a range for each day, `ranges` takes 2 seconds for 365 days, 18 for 730, and
+  over four minutes for 1,825.
+- **More places after a long run of chances.** After 7,300 chances of 99.9% in a row, each with a total of
+  its own, `spread_text` takes 2 seconds with one place for the chances, and 8 with four.
 
 ## What's proved
 
@@ -209,14 +224,19 @@ The proofs rely on the claims of Stet's own packages `big` and `std`.
 - The expected payoff at an end that doesn't belong to its range, and what a range's plan says about an
   event that's impossible throughout that range.
 - Which reason a node's refusal gives, and which label, total, path or figure any refusal names.
-- Which of a report's percentages are rounded up, and how its payoffs and paths are written, including
-  that a carriage return becomes a space.
+- Which of the two ways of rounding a report uses, which of its percentages are rounded up, and how its
+  payoffs and paths are written, including that a carriage return becomes a space.
 - All parsing, all other printing, `to_fixed` and `to_float`.
 - That a tree of a million branches can be analyzed, and so can one of 100,000 levels with a single
   outcome. With an outcome at every level, only `spread` and `spread_text` are run at that depth, and a
   spread of 100,000 lines is written within ten seconds (test/size.stet).
 - That 1,000 ranges are found within ten seconds, and that a tree of 100,000 levels with a new figure at
   each can be built in 512 MB, set and asked for its ranges (test/figures_size.stet).
+- That the ranges for 1,825 days with failures are found within 30 seconds, and that the node for 10,000
+  customers is made and changed within ten (test/long_fractions.sh).
+- That a program that imports the package can be released. test/release.sh tries the example under
+  "Figures" and a program that makes every call. slow/release_each_call.sh, which is run by hand, tries the
+  demo and each call alone.
 - That the memory for `best_plan`, `spread`, `spread_text`, `break_even` and `with_payoff` grows in
   proportion to the tree, while its fractions stay short (tests/memory.tests). The figures above were
   measured by hand.
