@@ -50,12 +50,14 @@ fn Span.side_of(self, shift: Unreduced) -> Cut? {
         and side.is_below(x) == shift.value().less_than(x)
     }
   } by {
+    // On either side, the span's end lies between the shift and x.
     rational.order_is_total(x, shift.value())
     if @from is :just_below(low) | :just_above(low) {
       rational.order_is_total(low.value(), x)
       rational.order_is_transitive(low.value(), x, shift.value())
     }
 
+    // The upper end mirrors the lower.
     if @until is :just_below(high) | :just_above(high) {
       rational.order_is_total(high.value(), x)
       rational.order_is_transitive(shift.value(), x, high.value())

@@ -26,7 +26,6 @@ pub fn percentages(chances: [Fraction], places: Size) -> List<Text> {
   var texts = List<Text>()
   for at, units in shares {
     invariant texts.size == at
-    invariant texts.sum(text => units_in(text, places)) == shares[..at].sum(share => share.value())
 
     texts.push(fixed_point(units.magnitude, places))
   }

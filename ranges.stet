@@ -229,6 +229,7 @@ fn Tree.follows(self, name: Str) -> Bool {
       if option.payoff_terms.follows(name) or option.then.follows(name) { return true }
     }
     :chance(events) => for at, event in events {
+      // Likewise, nothing moves in the events so far.
       invariant every i in 0..at {
         events[i].probability_terms.multiple(name) == zero()
           and events[i].payoff_terms.multiple(name) == zero()
@@ -299,6 +300,7 @@ fn Tree.fold_curves(self, name: Str, later: [Curve]) -> Curve {
     :end => panic("a leaf has no figures")
     :choice(choice) => {
       for at, option in choice.options {
+        // Each curve so far has its option's worth at every shift.
         invariant every i in 0..at {
           curve.is_whole(curves[i]) and choice.options[i].is_traced_by(curves[i], i, name)
         }

@@ -153,10 +153,6 @@ pub proof fn order_with_ratio(x: Rational, a: Int, b: Int) {
   require b > 0
   claim x.at_most(ratio(a, b)) == (x.top * b <= a * x.bottom)
   claim ratio(a, b).at_most(x) == (a * x.bottom <= x.top * b)
-
-  is_a_ratio(x)
-  order_of_ratios(x.top, x.bottom, a, b)
-  order_of_ratios(a, b, x.top, x.bottom)
 }
 
 proof fn is_a_ratio(x: Rational) { claim x == ratio(x.top, x.bottom) }

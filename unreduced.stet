@@ -52,7 +52,6 @@ pub fn Unreduced.add(take self, take other: Unreduced) -> Unreduced {
 fn Unreduced.is_zero(self) -> Bool {
   claim if result { @value() == zero() }
 
-  proof rational.equal_ratios(0, @bottom.value(), 0, 1)
   @top.is_zero()
 }
 

@@ -9,8 +9,6 @@ proof fn totals_split(events: [Event], at: Int) {
     == total_probability(events[..at]).plus(total_probability(events[at..]))
   claim mean_worth(events) == mean_worth(events[..at]).plus(mean_worth(events[at..]))
 
-  rational.identities(total_probability(events))
-  rational.identities(mean_worth(events))
   if at == events.size { return }
   last = events.size - 1
   totals_split(events[..last], at)

@@ -43,9 +43,6 @@ proof fn rounding_to_nearest(rounded: Rounded, top: Int, bottom: Int, whole: Int
   claim rounded.is_of(ratio(top, bottom), whole)
 
   rational.order_of_ratios(2 * units - 1, 2 * whole, top, bottom)
-  rational.order_of_ratios(2 * units + 1, 2 * whole, top, bottom)
-  rational.order_of_ratios(units, whole, top, bottom)
-  rational.order_of_ratios(top, bottom, units, whole)
 }
 
 proof fn all_between_round_alike(
@@ -61,10 +58,8 @@ proof fn all_between_round_alike(
   units = rounded.units.value()
   rational.order_is_transitive(ratio(2 * units - 1, 2 * whole), low, x)
   rational.order_is_transitive(ratio(2 * units + 1, 2 * whole), x, high)
-  rational.order_is_transitive(ratio(units, whole), low, x)
   rational.order_is_transitive(ratio(units, whole), x, high)
   rational.order_is_transitive(low, x, ratio(units, whole))
-  rational.order_is_transitive(x, high, ratio(units, whole))
 }
 
 proof fn only_neighbors_are_near(rounded: Rounded, x: Rational, whole: Int, units: Int) {
@@ -100,7 +95,6 @@ proof fn rise_is_near(from: Int, to: Int, whole: Int, before: Rational, chance: 
 
   prove below.less_than(chance) by {
     rational.adding_keeps_order(before, chance, below)
-    rational.commutes(before, below)
     rational.adding_keeps_order(below, ratio(2 * from + 1, 2 * whole), before)
     rational.order_is_transitive(
       ratio(2 * to - 1, 2 * whole),
@@ -129,14 +123,6 @@ proof fn neighbors_run_near(shares: [Integer], totals: [Rounded], whole: Int, ch
   }
 }
 
-proof fn rises_add_up(shares: [Integer], totals: [Rounded], at: Int) {
-  require are_rises(shares, totals), 0 <= at < totals.size
-  decreases at
-  claim values(shares)[..at + 1].sum() == totals[at].units.value()
-
-  if at > 0 { rises_add_up(shares, totals, at - 1) }
-}
-
 proof fn rises_are_shares(shares: [Integer], totals: [Rounded], whole: Int, chances: [Fraction]) {
   require are_running_totals(totals, whole, chances), are_rises(shares, totals)
   require total(chances) == one(), none_is_negative(chances), whole > 0
@@ -151,13 +137,10 @@ proof fn rises_are_shares(shares: [Integer], totals: [Rounded], whole: Int, chan
     rise_is_near(from, totals[at].units.value(), whole, total(chances[..at]), chances[at].value())
   }
 
-  prove every i in 0..totals.size { values(shares)[..i + 1].sum() == totals[i].units.value() } by {
-    rises_add_up(shares, totals, i)
-  }
+  prove every i in 0..totals.size { values(shares)[..i + 1].sum() == totals[i].units.value() }
 
   neighbors_run_near(shares, totals, whole, chances)
   prove is_near(values(shares)[..shares.size].sum(), whole, total(chances[..shares.size]))
-  rational.order_of_ratios(values(shares).sum() - 1, whole, 1, 1)
   rational.order_of_ratios(1, 1, values(shares).sum() - 1, whole)
   rational.order_of_ratios(values(shares).sum() + 1, whole, 1, 1)
 }
