@@ -34,9 +34,12 @@ pub fn earlier(a: Cut, b: Cut) -> Cut {
 // The shifts between two cuts.
 pub data Span { from: Cut = :bottom, until: Cut = :top }
 
-pub fn Span.narrow_to(edit self, other: Span) {
-  claim every x: Rational { @has(x) == ((old self).has(x) and other.has(x)) }
+pub fn Span.keep_where_not_negative(edit self, line: Line) {
+  claim every x: Rational {
+    @has(x) == ((old self).has(x) and zero().at_most(line.value_at(x)))
+  }
 
+  other = line.where_not_negative(self)
   if @from.precedes(other.from) { @from = other.from }
   if other.until.precedes(@until) { @until = other.until }
 }
@@ -115,7 +118,7 @@ pub fn Line.mul(self, factor: Fraction) -> Line {
 }
 
 // Returns the shifts at which the line is 0 or more. The answer is only right within the span.
-pub fn Line.where_not_negative(self, span: Span = Span {}) -> Span {
+fn Line.where_not_negative(self, span: Span) -> Span {
   claim every x: Rational {
     if span.has(x) { result.has(x) == zero().at_most(@value_at(x)) }
   }
@@ -278,7 +281,8 @@ fn higher(first: [Piece], second: [Piece]) -> Curve {
     spec old_i = i
     spec old_j = j
     span = Span { from: copy from, until: earlier(first[i].until, second[j].until) }
-    lead = first[i].worth.sub(second[j].worth).where_not_negative(span)
+    var lead = copy span
+    lead.keep_where_not_negative(first[i].worth.sub(second[j].worth))
     (source, change) = if from.precedes(lead.from) {
       (Source.second(j), lead.from)
     } else if from.precedes(lead.until) {

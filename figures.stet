@@ -2,8 +2,6 @@
 
 part of decisions
 
-import hint
-
 pub data Figure { name: Text, value: Fraction }
 pub data NoSuchFigure { name: Text }
 
@@ -113,14 +111,17 @@ fn Move.apply(self, edit present: Fraction, edit terms: Terms) {
   claim @turns_terms(old terms, terms)
   claim if (old terms).come_to(old present) { terms.come_to(present) }
 
-  hint.no_inline()  // The recursion's frames have to be small for a deep tree to fit on the stack.
   proof rational.identities(@shift.value())
   proof rational.identities(present.value())
 
   multiple = terms.multiples.get(@name) else return
-  present = present.add(multiple.mul(@shift))
+  change = multiple.mul(@shift)
+
+  // Adding once and copying would enlarge the frames of `moved`, so that 100,000 levels wouldn't
+  // fit.
+  terms.total = Frozen.of(present.add(change))
+  present = present.add(change)
   terms.figures.put(@name, @value)
-  terms.total = Frozen.of(copy present)
 }
 
 fn figures_of_options(options: [Option]) -> NameMap fails Refusal {

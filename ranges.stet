@@ -194,7 +194,6 @@ fn Event.narrow(self, name: Str, edit allowed: Span) fails CompoundedFigure {
     }
   }
 
-  hint.no_inline()  // The recursion's frames have to be small for a deep tree to fit on the stack.
   prove every x: Rational {
     @probability.value().plus(zero().times(x)) == @probability.value()
   } by {
@@ -206,7 +205,7 @@ fn Event.narrow(self, name: Str, edit allowed: Span) fails CompoundedFigure {
     fail CompoundedFigure { name, event: @label }
   }
 
-  allowed.narrow_to(@probability_line(name).where_not_negative())
+  allowed.keep_where_not_negative(@probability_line(name))
 }
 
 // Whether any number in the tree moves with the figure. It's not enough that the tree has it, since
