@@ -143,17 +143,17 @@ memory of `outcomes`, and that of its text.
 `ranges` takes under a tenth of a second for 1,000 options that each win somewhere, and about 3 seconds
 for 100,000, or for a shallow tree of a million branches with 1,000 ranges. Each range carries its whole
 plan, so many ranges with large plans cost more. A keep-or-sell tree of 3,650 days, with a range for
-each day, takes 5 seconds and 650 MB, and 3,000 events that each lead to a choice with a boundary of
-its own take 1.5 GB. With a 0.1% chance of failure each day, a keep-or-sell tree takes 12 seconds and
+each day, takes 6 seconds and 650 MB, and 3,000 events that each lead to a choice with a boundary of
+its own take 1.5 GB. With a 0.1% chance of failure each day, a keep-or-sell tree takes 13 seconds and
 560 MB for 1,825 days, and 100 seconds and 2.2 GB for 3,650.
 
 These are slow too:
 
 - **A long keep-or-sell option that never wins.** `ranges` still works out all of its boundaries. That
-  takes 4 seconds and 220 MB for 3,650 days, and 37 seconds and 1.9 GB for 10,950.
+  takes 4 seconds and 220 MB for 3,650 days, and 40 seconds and 1.9 GB for 10,950.
 - **Daily discounting.** With a 99.9% chance of going on each day, and payoffs discounted by 7300/7301, a
-  keep-or-sell tree of 7,300 days takes 38 seconds to build, 30 for `spread` and 20 for its deepest
-  `break_even`, in 1 GB. With a range for each day, `ranges` takes 2 seconds for 365 days, 18 for 730, and
+  keep-or-sell tree of 7,300 days takes 33 seconds to build, 30 for `spread` and 20 for its deepest
+  `break_even`, in 1 GB. With a range for each day, `ranges` takes 2 seconds for 365 days, 15 for 730, and
   over four minutes for 1,825.
 - **More places after a long run of chances.** After 7,300 chances of 99.9% in a row, each with a total of
   its own, `spread_text` takes 2 seconds with one place for the chances, and 8 with four.
