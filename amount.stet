@@ -9,7 +9,7 @@ pub type Amount { pub readonly present: Fraction, terms: Terms }
 
 // The figures in an amount: the present value of each, and how many times the amount counts it.
 // `total` is what the whole amount comes to at those values.
-pub type Terms { figures: NameMap, multiples: NameMap, total: Frozen<Fraction>? }
+pub type Terms { figures: NameMap, multiples: NameMap, total: Box<Fraction>? }
   claim (@total is none) == @figures.is_empty()
   claim have_the_same_names(@figures, @multiples)
 
@@ -116,7 +116,7 @@ pub fn Amount.mul(self, factor: Fraction) -> Amount {
 fn amount_of(take present: Fraction, take figures: NameMap, take multiples: NameMap) -> Amount {
   proved require have_the_same_names(figures, multiples)
 
-  total: Frozen<Fraction>? = if figures.is_empty() { none } else { Frozen.of(copy present) }
+  total: Box<Fraction>? = if figures.is_empty() { none } else { Box.of(copy present) }
   Amount { present, terms: Terms { figures, multiples, total } }
 }
 

@@ -39,7 +39,12 @@ pub fn Span.keep_where_not_negative(edit self, line: Line) {
     @has(x) == ((old self).has(x) and zero().at_most(line.value_at(x)))
   }
 
-  other = line.where_not_negative(self)
+  @narrow_to(line.where_not_negative(self))
+}
+
+fn Span.narrow_to(edit self, other: Span) {
+  claim every x: Rational { @has(x) == ((old self).has(x) and other.has(x)) }
+
   if @from.precedes(other.from) { @from = other.from }
   if other.until.precedes(@until) { @until = other.until }
 }

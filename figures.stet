@@ -116,11 +116,8 @@ fn Move.apply(self, edit present: Fraction, edit terms: Terms) {
 
   multiple = terms.multiples.get(@name) else return
   change = multiple.mul(@shift)
-
-  // Adding once and copying would enlarge the frames of `moved`, so that 100,000 levels wouldn't
-  // fit.
-  terms.total = Frozen.of(present.add(change))
   present = present.add(change)
+  if edit terms.total is some(total) { total.value = total.value.add(change) }
   terms.figures.put(@name, @value)
 }
 
