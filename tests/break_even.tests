@@ -60,6 +60,12 @@ test "a label names only the branch that has exactly that label" {
   expect tree.break_even(["rep"]) fails NoSuchBranch { .. }
 }
 
+test "a label that prints like a path isn't taken for one" {
+  tree = Tree.choice([option("a > b", "1"), option("a", "0", Tree.choice([option("b", "2")]))])
+  expect described(tree, ["a > b"]) == "a > b pays 2 or more"
+  expect described(tree, ["a", "b"]) == "a > b pays 1 or less"
+}
+
 test "a payoff that every plan risks, or that none does, has no break-even point" {
   tree = Tree.choice([
     option("only", "1", Tree.chance([event("never", "0", "0", pump()), event("always", "1", "7")])),

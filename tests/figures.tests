@@ -74,6 +74,14 @@ test "the old refusals apply to the present values" {
   expect Tree.chance([Event("a", p), Event("b", Amount.whole(2).sub(p))]) fails :total_is_not_one(_)
 }
 
+test "a chance node with several faults is refused for the one that's checked first" {
+  first = Event("a", figure("p", "1/2"))
+  expect Tree.chance([first, event("b", "1/4", "0")]) fails :total_is_not_one(total)
+    and total == number("3/4")
+  expect Tree.chance([first, event("b", "-1/4", "0")]) fails :negative_probability("b")
+  expect Tree.chance([first, event("a", "-1/4", "0")]) fails :repeated_label("a")
+}
+
 test "a break-even point moves one branch, and is its whole amount" {
   expect priced_pump().break_even(["replace"]) is some(found)
     and "{found}" == "the plan changes if replace pays -770 or more"

@@ -51,6 +51,20 @@ test "a probability's ranges run from 0 to 1, with the other figures held still"
     == ["[0: -1100, 5/12: -1100] replace", "(5/12: -1100, 1: -400] repair"]
 }
 
+test "a probability's ranges end where another figure leaves it no more room" {
+  (p, q) = (figure("p", "1/5"), figure("q", "1/2"))
+  game = Tree.chance([
+    Event("win", p, Amount.whole(10)),
+    Event("draw", q),
+    Event("lose", Amount.whole(1).sub(p).sub(q), Amount.whole(-10)),
+  ])
+
+  tree = Tree.choice([option("stay", "0"), option("go", "0", game)])
+  expect described(tree, "p") == ["[0: 0, 1/4: 0] stay", "(1/4: 0, 1/2: 5] go"]
+  expect described(tree.with_figure("q", number("1/4")), "p")
+    == ["[0: 0, 3/8: 0] stay", "(3/8: 0, 3/4: 15/2] go"]
+}
+
 test "a boundary belongs to the plan that wins the tie, even if it wins nowhere else" {
   gain = figure("x", "5").sub(figure("fee", "2"))
   (wait, buy, sell) = (option("wait", "0"), Option("buy", gain), Option("sell", gain.neg()))

@@ -81,11 +81,29 @@ test "a running total may be off by less than one, but not by exactly one" {
     == ["20", "20", "30", "30"]
 }
 
+test "the outcomes and the spread are each rounded in their own order" {
+  tree = Tree.chance([
+    event("a", "1/8", "5"),
+    event("b", "1/4", "4"),
+    event("c", "1/8", "3"),
+    event("d", "1/8", "2"),
+    event("e", "3/8", "1"),
+  ])
+
+  expect percentages_in(tree.outcomes_text(0, 0)) == ["13", "25", "12", "13", "37"]
+  expect tree.spread_text(0, 0) == "38% for 1\n12% for 2\n13% for 3\n25% for 4\n12% for 5"
+}
+
 test "a line break in a label is shown as a space" {
   line_break = each("\n", "\r", "\r\n")
   tree = Tree.choice([option("a{line_break}b", "1", Tree.choice([option("c{line_break}", "0")]))])
   expect tree.outcomes_text(0, 0) == "100% for 1: a b > c "
   expect tree.outcomes()[0].path[0] == "a{line_break}b"
+}
+
+test "an LF and then a CR are two line breaks, and rarer ones are left in" {
+  tree = Tree.choice([option("a\n\rb\u{b}c\u{2028}d", "1")])
+  expect tree.outcomes_text(0, 0) == "100% for 1: a  b\u{b}c\u{2028}d"
 }
 
 // Checks a report against the model's endings, by reading its percentages back.

@@ -53,6 +53,15 @@ test "a refusal says what the probabilities came to" {
   expect false
 }
 
+test "a refused total and an expected payoff are in lowest terms" {
+  rare = event("a", "1/1000000", "1000003")
+  expect Tree.chance([rare, event("b", "499999/1000000", "3")]) fails refusal
+    and "{refusal}" == "a chance node's probabilities total 1/2, and not 1"
+
+  tree = Tree.chance([rare, event("b", "999999/1000000", "3")])
+  expect "{tree.expected_payoff}" == "4"
+}
+
 expect "{Refusal.no_options}" == "a choice needs at least one option"
 expect "{Refusal.repeated_label("a")}" == `two branches of one node are labeled "a"`
 expect "{Refusal.negative_probability("b")}" == `the probability of "b" is negative`

@@ -1,7 +1,7 @@
 import decisions { Fraction, NoSuchBranch, Tree }
 import random
 import ./model
-import ./samples { number, option, pump }
+import ./samples { event, number, option, pump }
 
 test "a dearer test isn't worth taking" {
   tree = pump()
@@ -30,6 +30,15 @@ test "a refusal names the path" {
 test "only the branch that has exactly that label is changed" {
   tree = Tree.choice([option("repair twice", "1"), option("Repair", "2"), option("repair", "5")])
   expect tree.with_payoff(["repair"], number("0")).best_plan() == :choose("Repair", :done)
+}
+
+test "a subtree that's used twice changes only where the path leads" {
+  shared = Tree.choice([option("x", "1"), option("y", "2")])
+  tree = Tree.chance([event("left", "1/2", "0", shared), event("right", "1/2", "0", shared)])
+  changed = tree.with_payoff(["left", "x"], number("5"))
+  expect changed.best_plan().choice_after(["left"]) == "x"
+  expect changed.best_plan().choice_after(["right"]) == "y"
+  expect changed.expected_payoff == number("7/2")
 }
 
 test "a path is accepted just when it names a branch" (seed: u64) {
