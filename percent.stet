@@ -51,13 +51,8 @@ fn share_out(chances: [Fraction], whole: Integer) -> List<Integer> {
   shares
 }
 
-// What the chance at this position lost by being rounded down, as a part of one unit. It isn't a
-// Fraction, since finding the lowest terms of a long one is slow.
-type Remainder { at: Size, top: Integer, bottom: Integer }
-
-fn Remainder.exceeds(self, other: Remainder) -> Bool {
-  @top.mul(other.bottom).compare(other.top.mul(@bottom)) > 0
-}
+// The share at this position lost this part of one unit by being rounded down.
+type Loss { at: Size, remainder: Unreduced }
 
 // Rounds each share down, and gives the units that are left to the largest remainders.
 fn apportion(chances: [Fraction], whole: Integer) -> List<Integer> {
@@ -70,7 +65,7 @@ fn apportion(chances: [Fraction], whole: Integer) -> List<Integer> {
   claim result.sum(share => share.value()) == whole.value()
 
   spec size = whole.value()
-  var shares = List<Integer>(), remainders = List<Remainder>(), left = copy whole
+  var shares = List<Integer>(), losses = List<Loss>(), left = copy whole
   for at, chance in chances {
     invariant shares.size == at and shares.sum(share => share.value()) == size - left.value()
 
@@ -79,16 +74,16 @@ fn apportion(chances: [Fraction], whole: Integer) -> List<Integer> {
     invariant lies_between(
       total(chances[..at]),
       size - left.value(),
-      size - left.value() + remainders.size,
+      size - left.value() + losses.size,
       size,
     )
 
     // A share that has a remainder can take one more unit, and is listed only once.
-    invariant every each in remainders {
+    invariant every each in losses {
       each.at < at and is_near(shares[each.at].value() + 1, size, chances[each.at].value())
     }
 
-    invariant remainders.all_distinct(each => each.at)
+    invariant losses.all_distinct(each => each.at)
 
     division = chance.numerator.mul(whole).div_rem_floor(chance.denominator)
       else panic("a denominator isn't zero")
@@ -98,7 +93,7 @@ fn apportion(chances: [Fraction], whole: Integer) -> List<Integer> {
       bounds_add(
         total(chances[..at]),
         size - left.value(),
-        size - left.value() + remainders.size,
+        size - left.value() + losses.size,
         chance.value(),
         down,
         down + if rest == 0 { 0 } else { 1 },
@@ -109,31 +104,32 @@ fn apportion(chances: [Fraction], whole: Integer) -> List<Integer> {
     left = left.sub(division.quotient)
     shares.push(division.quotient)
     if not division.remainder.is_zero() {
-      remainders.push(Remainder { at, top: division.remainder, bottom: chance.denominator })
+      remainder = Unreduced.from_big(division.remainder, chance.denominator)
+      losses.push(Loss { at, remainder })
     }
   }
 
   // There are enough remainders for all the units that are left.
-  prove 0 <= left.value() <= remainders.size by {
+  prove 0 <= left.value() <= losses.size by {
     rational.order_of_ratios(size - left.value(), size, 1, 1)
-    rational.order_of_ratios(1, 1, size - left.value() + remainders.size, size)
+    rational.order_of_ratios(1, 1, size - left.value() + losses.size, size)
   }
 
-  spec unsorted = remainders
-  remainders.sort_with((a, b) => a.exceeds(b))
-  proof permutation_distinct(remainders, unsorted, each => each.at)
-  for rank, remainder in remainders {
-    invariant 0 <= left.value() <= remainders.size - rank
+  spec unsorted = losses
+  losses.sort_with((a, b) => a.remainder.exceeds(b.remainder))
+  proof permutation_distinct(losses, unsorted, each => each.at)
+  for rank, loss in losses {
+    invariant 0 <= left.value() <= losses.size - rank
     invariant shares.size == chances.size
       and shares.sum(share => share.value()) == size - left.value()
 
-    invariant every j in rank..remainders.size {
-      remainders[j].at < shares.size
-        and is_near(shares[remainders[j].at].value() + 1, size, chances[remainders[j].at].value())
+    invariant every j in rank..losses.size {
+      losses[j].at < shares.size
+        and is_near(shares[losses[j].at].value() + 1, size, chances[losses[j].at].value())
     }
 
     if left.is_zero() { break }
-    shares[remainder.at] = shares[remainder.at].add_int(1)
+    shares[loss.at] = shares[loss.at].add_int(1)
     left = left.sub_int(1)
   }
 

@@ -23,6 +23,13 @@ pub fn Unreduced.new(take number: Fraction) -> Unreduced {
   Unreduced { top: number.numerator, bottom: number.denominator, is_lowest: true }
 }
 
+pub fn Unreduced.from_big(take top: Integer, take bottom: Integer) -> Unreduced {
+  proved require bottom.value() > 0
+  claim result.value() == ratio((old top).value(), (old bottom).value())
+
+  Unreduced { top, bottom }
+}
+
 // The sum is only left unreduced if the denominators are nearly all common. Otherwise they could
 // pile up, as in 1/2 + 1/6 + 1/12 + …, whose totals are all short.
 pub fn Unreduced.add(take self, take other: Unreduced) -> Unreduced {
@@ -89,6 +96,18 @@ pub fn Unreduced.compare(self, other: Fraction) -> Int {
   }
 
   @top.mul(other.denominator).compare(other.numerator.mul(@bottom))
+}
+
+pub fn Unreduced.exceeds(self, other: Unreduced) -> Bool {
+  claim result == other.value().less_than(@value())
+
+  proof rational.order_of_ratios(
+    @top.value(),
+    @bottom.value(),
+    other.top.value(),
+    other.bottom.value(),
+  )
+  @top.mul(other.bottom).compare(other.top.mul(@bottom)) > 0
 }
 
 pub fn Unreduced.reduced(take self) -> Fraction {
