@@ -38,7 +38,7 @@ proof fn rounding_to_nearest(rounded: Rounded, top: Int, bottom: Int, whole: Int
   spec rest = top * whole - units * bottom
 
   require whole > 0, bottom > 0, -bottom <= 2 * rest < bottom
-  require rounded.side == if rest < 0 { -1 } else if rest == 0 { 0 } else { 1 }
+  require rounded.way == if rest < 0 { :up } else if rest == 0 { :exact } else { :down }
 
   claim rounded.is_of(ratio(top, bottom), whole)
 
@@ -67,13 +67,15 @@ proof fn only_neighbors_are_near(rounded: Rounded, x: Rational, whole: Int, unit
 
   require rounded.is_of(x, whole)
 
-  claim is_near(units, whole, x) == (units == nearest or units == nearest + rounded.side)
+  claim is_near(units, whole, x) == rounded.spec_is_beside(units)
 
   rational.order_with_ratio(x, 2 * nearest - 1, 2 * whole)
   rational.order_with_ratio(x, 2 * nearest + 1, 2 * whole)
   rational.order_with_ratio(x, nearest, whole)
   rational.order_with_ratio(x, units - 1, whole)
   rational.order_with_ratio(x, units + 1, whole)
+  scaling_keeps_order(units + 2, nearest, x.bottom)
+  scaling_keeps_order(nearest + 2, units, x.bottom)
 }
 
 // One total is less than half a unit too low, and the other at most half a unit too high.
