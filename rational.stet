@@ -149,12 +149,6 @@ pub proof fn order_of_ratios(a: Int, b: Int, c: Int, d: Int) {
   claim ratio(a, b).at_most(ratio(c, d)) == (a * d <= c * b)
 }
 
-pub proof fn order_with_ratio(x: Rational, a: Int, b: Int) {
-  require b > 0
-  claim x.at_most(ratio(a, b)) == (x.top * b <= a * x.bottom)
-  claim ratio(a, b).at_most(x) == (a * x.bottom <= x.top * b)
-}
-
 proof fn is_a_ratio(x: Rational) { claim x == ratio(x.top, x.bottom) }
 
 // The laws of arithmetic.

@@ -38,60 +38,21 @@ fn Rounded.is_beside(self, units: Integer) -> Bool {
   }
 }
 
-// An exact running total can be far longer than any of the chances. So this keeps close bounds on
-// it, and only adds the chances up exactly where those bounds round differently.
+// An exact running total can be far longer than any of the chances, so this adds them up exactly
+// only as far as the last total that has no estimate.
 fn running_totals(chances: [Fraction], whole: Integer) -> List<Rounded> {
   proved require total(chances) == one(), whole.value() > 0
   claim are_running_totals(result, whole.value(), chances)
 
-  fine = whole.mul_int(1 << 62)
-  var totals = List<Rounded>(), low = Integer.from_int(0)
-  var exact = Unreduced(Fraction.whole(0)), added: Size = 0
-  for at, chance in chances[..chances.size - 1] {
+  estimates = estimate_totals(chances[..chances.size - 1], whole)
+  var totals = List<Rounded>(), exact = Unreduced(Fraction.whole(0)), added: Size = 0
+  for at, estimate in take estimates {
     invariant totals.size == at
     invariant every i in 0..at { totals[i].is_of(total(chances[..i + 1]), whole.value()) }
-    invariant lies_between(total(chances[..at]), low.value(), low.value() + at, fine.value())
     invariant added <= at and exact.value() == total(chances[..added])
 
-    division = chance.numerator.mul(fine).div_rem_floor(chance.denominator)
-      else panic("a denominator isn't zero")
-    proof {
-      down = division.quotient.value()
-      rational.order_of_ratios(
-        down,
-        fine.value(),
-        chance.numerator.value(),
-        chance.denominator.value(),
-      )
-      rational.order_of_ratios(
-        chance.numerator.value(),
-        chance.denominator.value(),
-        down + 1,
-        fine.value(),
-      )
-      bounds_add(
-        total(chances[..at]),
-        low.value(),
-        low.value() + at,
-        chance.value(),
-        down,
-        down + 1,
-        fine.value(),
-      )
-    }
-
-    low = low.add(division.quotient)
-    high = low.add_int(at + 1)
-    estimate = round(low, fine, whole)
-    if estimate == round(high, fine, whole) {
-      proof all_between_round_alike(
-        estimate,
-        ratio(low.value(), fine.value()),
-        total(chances[..at + 1]),
-        ratio(high.value(), fine.value()),
-        whole.value(),
-      )
-      totals.push(estimate)
+    if take estimate is some(rounded) {
+      totals.push(rounded)
       continue
     }
 
@@ -108,6 +69,48 @@ fn running_totals(chances: [Fraction], whole: Integer) -> List<Rounded> {
   // The last total is known to be one.
   totals.push(round(Integer.from_int(1), Integer.from_int(1), whole))
   totals
+}
+
+// An estimate counts in grains, which are tiny parts of a unit. Any size of grain gives the same
+// report, but the finer it is, the fewer totals have to be added up exactly. This is the largest
+// power of two that fits in an Int.
+const grains_per_unit = 1 << 62
+
+// Rounds each running total from close bounds on it, which stay short. Gives none for a total whose
+// bounds round differently, which happens only at or very near a whole unit or a half.
+fn estimate_totals(chances: [Fraction], whole: Integer) -> List<Rounded?> {
+  proved require whole.value() > 0
+  claim result.size == chances.size
+  claim every i in 0..result.size {
+    if result[i] is some(rounded) { rounded.is_of(total(chances[..i + 1]), whole.value()) }
+  }
+
+  grains = whole.mul_int(grains_per_unit)
+  var estimates = List<Rounded?>(), low = Integer.from_int(0)
+  for at, chance in chances {
+    invariant estimates.size == at
+    invariant lies_between(total(chances[..at]), low.value(), low.value() + at, grains.value())
+    invariant every i in 0..at {
+      if estimates[i] is some(rounded) { rounded.is_of(total(chances[..i + 1]), whole.value()) }
+    }
+
+    division = chance.numerator.mul(grains).div_rem_floor(chance.denominator)
+      else panic("a denominator isn't zero")
+    proof bounds_advance(chances, at, low.value(), division.quotient.value(), grains.value())
+
+    // Each chance so far has lost less than one grain by being rounded down.
+    low = low.add(division.quotient)
+    high = low.add_int(at + 1)
+    estimate = round(low, grains, whole)
+    if estimate == round(high, grains, whole) {
+      proof all_between_round_alike(estimate, total(chances[..at + 1]), low, high, grains, whole)
+      estimates.push(estimate)
+    } else {
+      estimates.push(none)
+    }
+  }
+
+  estimates
 }
 
 // Whether each running total of the shares is less than one unit from the exact one.

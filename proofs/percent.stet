@@ -25,6 +25,21 @@ proof fn bounds_add(x: Rational, a: Int, b: Int, y: Rational, c: Int, d: Int, wh
   rational.sums_keep_order(ratio(a, whole), x, ratio(c, whole), y)
 }
 
+// One more chance, rounded down, raises both bounds on a running total and parts them by one more.
+proof fn bounds_advance(chances: [Fraction], at: Int, low: Int, down: Int, whole: Int) {
+  spec top = chances[at].numerator.value()
+  spec bottom = chances[at].denominator.value()
+
+  require 0 <= at < chances.size, lies_between(total(chances[..at]), low, low + at, whole)
+  require down * bottom <= top * whole < (down + 1) * bottom
+
+  claim lies_between(total(chances[..at + 1]), low + down, low + down + at + 1, whole)
+
+  rational.order_of_ratios(down, whole, top, bottom)
+  rational.order_of_ratios(top, bottom, down + 1, whole)
+  bounds_add(total(chances[..at]), low, low + at, chances[at].value(), down, down + 1, whole)
+}
+
 proof fn units_add(a: Int, b: Int, whole: Int) {
   require whole > 0
   claim ratio(a, whole).plus(ratio(b, whole)) == ratio(a + b, whole)
@@ -47,19 +62,26 @@ proof fn rounding_to_nearest(rounded: Rounded, top: Int, bottom: Int, whole: Int
 
 proof fn all_between_round_alike(
   rounded: Rounded,
-  low: Rational,
   x: Rational,
-  high: Rational,
-  whole: Int,
+  low: Integer,
+  high: Integer,
+  grains: Integer,
+  whole: Integer,
 ) {
-  require low.at_most(x), x.at_most(high), rounded.is_of(low, whole), rounded.is_of(high, whole)
-  claim rounded.is_of(x, whole)
+  spec size = whole.value()
+  spec from = ratio(low.value(), grains.value())
+  spec to = ratio(high.value(), grains.value())
+
+  require lies_between(x, low.value(), high.value(), grains.value())
+  require rounded.is_of(from, size), rounded.is_of(to, size)
+
+  claim rounded.is_of(x, size)
 
   units = rounded.units.value()
-  rational.order_is_transitive(ratio(2 * units - 1, 2 * whole), low, x)
-  rational.order_is_transitive(ratio(2 * units + 1, 2 * whole), x, high)
-  rational.order_is_transitive(ratio(units, whole), x, high)
-  rational.order_is_transitive(low, x, ratio(units, whole))
+  rational.order_is_transitive(ratio(2 * units - 1, 2 * size), from, x)
+  rational.order_is_transitive(ratio(2 * units + 1, 2 * size), x, to)
+  rational.order_is_transitive(ratio(units, size), x, to)
+  rational.order_is_transitive(from, x, ratio(units, size))
 }
 
 proof fn only_neighbors_are_near(rounded: Rounded, x: Rational, whole: Int, units: Int) {
@@ -69,13 +91,31 @@ proof fn only_neighbors_are_near(rounded: Rounded, x: Rational, whole: Int, unit
 
   claim is_near(units, whole, x) == rounded.spec_is_beside(units)
 
-  rational.order_with_ratio(x, 2 * nearest - 1, 2 * whole)
-  rational.order_with_ratio(x, 2 * nearest + 1, 2 * whole)
-  rational.order_with_ratio(x, nearest, whole)
-  rational.order_with_ratio(x, units - 1, whole)
-  rational.order_with_ratio(x, units + 1, whole)
-  scaling_keeps_order(units + 2, nearest, x.bottom)
-  scaling_keeps_order(nearest + 2, units, x.bottom)
+  // The chance is less than a unit from its nearest, so that settles how it compares with any
+  // other.
+  order_follows_the_nearest(nearest, x, whole, units - 1)
+  order_follows_the_nearest(nearest, x, whole, units + 1)
+  rational.order_is_total(x, ratio(nearest, whole))
+}
+
+proof fn order_follows_the_nearest(nearest: Int, x: Rational, whole: Int, units: Int) {
+  require is_nearest(nearest, whole, x)
+  claim if units < nearest {
+    ratio(units, whole).less_than(x) and ratio(units, whole).at_most(x)
+  }
+
+  claim if units > nearest {
+    x.less_than(ratio(units, whole)) and x.at_most(ratio(units, whole))
+  }
+
+  rational.order_is_total(x, ratio(units, whole))
+  if units < nearest {
+    rational.order_of_ratios(2 * nearest - 1, 2 * whole, units, whole)
+    rational.order_is_transitive(ratio(2 * nearest - 1, 2 * whole), x, ratio(units, whole))
+  } else {
+    rational.order_of_ratios(2 * nearest + 1, 2 * whole, units, whole)
+    rational.order_is_transitive(ratio(2 * nearest + 1, 2 * whole), ratio(units, whole), x)
+  }
 }
 
 // One total is less than half a unit too low, and the other at most half a unit too high.
