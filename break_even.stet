@@ -58,12 +58,12 @@ pub fn Tree.break_even(self, path: [Text]) -> BreakEven? fails NoSuchBranch {
     }
 
     branches = tree.branches()
-    proof payoff_is_in_a_limb(tree, path[depth..])
+    proof payoff_is_in_a_branch(tree, path[depth..])
     at = branches.find_where(each => each.label == label) else break
     spec outer = leeway
     leeway = leeway.into_branch(tree, at)
     prove every found: BreakEven? {
-      if tree.limbs()[at].predicts(leeway, path[depth + 1..], found) {
+      if tree.spec_branches()[at].predicts(leeway, path[depth + 1..], found) {
         tree.predicts(outer, path[depth..], found)
       }
     } by {
@@ -142,7 +142,7 @@ fn Tree.add_break_evens(
   proved require @stands_in(root, path, leeway), root.predicts_all(found)
   claim terminates
   claim path == here and root.predicts_all(found)
-  claim keeps_paths(before, found) and @covers(root, here, found, @limbs().size)
+  claim keeps_paths(before, found) and @covers(root, here, found, @spec_branches().size)
 
   proof covers_none_at_first(self, root, here, found)
   for at, branch in @branches() {
@@ -151,7 +151,7 @@ fn Tree.add_break_evens(
 
     spec earlier = found
     inner = leeway.into_branch(self, at)
-    proof limb_stands_in(self, root, here, leeway, inner, at)
+    proof branch_stands_in(self, root, here, leeway, inner, at)
     path.push(branch.label)
     if inner.break_even(path, branch.payoff) is some(break_even) { found.push(break_even) }
     prove keeps_paths(earlier, found) and root.is_covered(path, found)
@@ -159,28 +159,8 @@ fn Tree.add_break_evens(
 
     // allow(deep-input): This goes only as deep as the tree, like the other walks.
     branch.then.add_break_evens(edit path, inner, edit found, root)
-    proof one_more_limb_is_covered(self, root, here, at, earlier, with_own, found)
+    proof one_more_branch_is_covered(self, root, here, at, earlier, with_own, found)
     _ = path.pop()
-  }
-}
-
-// What options and events have in common.
-type Branch { label: Str, payoff: read Fraction, then: read Tree }
-
-fn Tree.branches(self) -> List<Branch> {
-  claim result.size == @limbs().size
-  claim every i, limb in @limbs() {
-    result[i].label == limb.label
-      and result[i].payoff.value() == limb.payoff
-      and identical(result[i].then, limb.then)
-  }
-
-  match @node {
-    :end => []
-    :choice(choice) =>
-      choice.options.map(each => Branch { label: each.label, payoff: each.payoff, then: each.then })
-    :chance(events) =>
-      events.map(each => Branch { label: each.label, payoff: each.payoff, then: each.then })
   }
 }
 
@@ -197,7 +177,7 @@ type Margin { distance: Fraction, changes_at_tie: Bool }
 
 // Works out the leeway of one of a node's branches from that of the node.
 fn Leeway.into_branch(self, tree: Tree, at: Size) -> Leeway {
-  proved require at < tree.limbs().size
+  proved require at < tree.spec_branches().size
   claim @leads_into_branch(result, tree, at)
 
   match tree.node {

@@ -3,6 +3,7 @@
 
 pub module
 
+part branch
 part amount
 part plan
 part outcomes

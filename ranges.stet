@@ -159,7 +159,7 @@ fn Tree.narrow(self, name: Str, edit allowed: Span) fails CompoundedFigure {
 
   proof absent_figure_moves_nothing(self, name)
   proof if not @moves_with(name) { still_tree_allows_all(self, name) }
-  proof limbs_decide(self, name)
+  proof branches_decide(self, name)
   if not @figure_values.has(name) { return }
   if @node is :chance(events) {
     for at, event in events {
@@ -175,9 +175,9 @@ fn Tree.narrow(self, name: Str, edit allowed: Span) fails CompoundedFigure {
   spec here = allowed
 
   for at, branch in @branches() {
-    invariant every i in 0..at { not @limbs()[i].then.compounds(name) }
+    invariant every i in 0..at { not @spec_branches()[i].then.compounds(name) }
     invariant every x: Rational {
-      allowed.has(x) == (here.has(x) and limbs_allow(@limbs(), at, name, x))
+      allowed.has(x) == (here.has(x) and branches_allow(@spec_branches(), at, name, x))
     }
 
     // allow(deep-input): This goes only as deep as the tree, like the other walks.
@@ -264,7 +264,7 @@ fn Tree.curve(self, name: Str) -> Curve {
   proved require not @compounds(name)
   claim @is_traced_by(result, name)
 
-  proof limbs_decide(self, name)
+  proof branches_decide(self, name)
 
   var later = List<Curve>()
   if @figure_values.has(name) {
@@ -272,7 +272,7 @@ fn Tree.curve(self, name: Str) -> Curve {
       invariant later.size == at
 
       // Each curve so far has its subtree's worth and picks at every shift.
-      invariant every i in 0..at { @limbs()[i].then.is_traced_by(later[i], name) }
+      invariant every i in 0..at { @spec_branches()[i].then.is_traced_by(later[i], name) }
 
       // allow(may-not-terminate): Each call is on a subtree of this one.
       later.push(branch.then.curve(name))
@@ -287,8 +287,8 @@ fn Tree.curve(self, name: Str) -> Curve {
 fn Tree.fold_curves(self, name: Str, later: [Curve]) -> Curve {
   proved require not @compounds(name)
   proved require @figure_values.value_of(name) is none
-    or (later.size == @limbs().size
-      and every i in 0..later.size { @limbs()[i].then.is_traced_by(later[i], name) })
+    or (later.size == @spec_branches().size
+      and every i in 0..later.size { @spec_branches()[i].then.is_traced_by(later[i], name) })
   claim @is_traced_by(result, name)
 
   proof absent_figure_moves_nothing(self, name)
@@ -305,7 +305,7 @@ fn Tree.fold_curves(self, name: Str, later: [Curve]) -> Curve {
         }
 
         prove option.then.is_traced_by(later[at], name) by {
-          prove identical(@limbs()[at].then, option.then)
+          prove identical(@spec_branches()[at].then, option.then)
         }
 
         curves.push(option.curve(at, name, later[at]))
@@ -325,7 +325,7 @@ fn Tree.fold_curves(self, name: Str, later: [Curve]) -> Curve {
         }
 
         prove event.then.is_traced_by(later[at], name) by {
-          prove identical(@limbs()[at].then, event.then)
+          prove identical(@spec_branches()[at].then, event.then)
         }
 
         curves.push(event.curve(at, name, later[at]))

@@ -32,7 +32,7 @@ spec fn Leeway.is_told_by(self, found: BreakEven?, payoff: Rational) -> Bool {
 }
 
 // As `Tree.predicts`, for the branch's own payoff if `rest` is empty, or else for one below it.
-spec fn Limb.predicts(self, leeway: Leeway, rest: [Text], found: BreakEven?) -> Bool {
+spec fn SpecBranch.predicts(self, leeway: Leeway, rest: [Text], found: BreakEven?) -> Bool {
   if rest.is_empty() {
     leeway.is_told_by(found, @payoff)
   } else {
@@ -40,28 +40,31 @@ spec fn Limb.predicts(self, leeway: Leeway, rest: [Text], found: BreakEven?) -> 
   }
 }
 
-spec fn Limb.worth(self) -> Rational { @payoff.plus(@then.expected_payoff.value()) }
+spec fn SpecBranch.worth(self) -> Rational { @payoff.plus(@then.expected_payoff.value()) }
 
-spec fn Tree.limb_labeled(self, label: Text) -> Int? {
-  @limbs().find_where(each => each.label == label)
+spec fn Tree.branch_labeled(self, label: Text) -> Int? {
+  @spec_branches().find_where(each => each.label == label)
 }
 
-proof fn payoff_is_in_a_limb(tree: Tree, path: [Text]) {
+proof fn payoff_is_in_a_branch(tree: Tree, path: [Text]) {
   require not path.is_empty()
-  claim if tree.limb_labeled(path[0]) is some(at) {
+  claim if tree.branch_labeled(path[0]) is some(at) {
     tree.payoff_at(path)
       == if path.size == 1 {
-        tree.limbs()[at].payoff
+        tree.spec_branches()[at].payoff
       } else {
-        tree.limbs()[at].then.payoff_at(path[1..])
+        tree.spec_branches()[at].then.payoff_at(path[1..])
       }
   } else {
     tree.payoff_at(path) is none
   }
 
-  if tree.node is :choice(choice) { prove tree.limb_labeled(path[0]) == choice.position(path[0]) }
+  if tree.node is :choice(choice) {
+    prove tree.branch_labeled(path[0]) == choice.position(path[0])
+  }
+
   if tree.node is :chance(events) {
-    prove tree.limb_labeled(path[0]) == events.find_where(each => each.label == path[0])
+    prove tree.branch_labeled(path[0]) == events.find_where(each => each.label == path[0])
   }
 }
 
@@ -95,12 +98,12 @@ proof fn prediction_rises(
   path: [Text],
   found: BreakEven?,
 ) {
-  require not path.is_empty(), tree.limb_labeled(path[0]) == at
+  require not path.is_empty(), tree.branch_labeled(path[0]) == at
   require leeway.leads_into_branch(inner, tree, at),
-    tree.limbs()[at].predicts(inner, path[1..], found)
+    tree.spec_branches()[at].predicts(inner, path[1..], found)
   claim tree.predicts(leeway, path, found)
 
-  payoff_is_in_a_limb(tree, path)
+  payoff_is_in_a_branch(tree, path)
   prove every changed: Tree {
     every amount: Rational {
       if tree.becomes(changed, path, amount) {
@@ -123,20 +126,29 @@ proof fn one_change_rises(
   amount: Rational,
   found: BreakEven?,
 ) {
-  require not path.is_empty(), tree.limb_labeled(path[0]) == at, tree.becomes(changed, path, amount)
+  require not path.is_empty(),
+    tree.branch_labeled(path[0]) == at,
+    tree.becomes(changed, path, amount)
   require leeway.leads_into_branch(inner, tree, at),
-    tree.limbs()[at].predicts(inner, path[1..], found)
+    tree.spec_branches()[at].predicts(inner, path[1..], found)
   claim is_past(found, amount)
     == leeway.is_upset_by(tree.shift_to(changed), tree.is_replanned(changed, path))
 
-  one_limb_changes(tree, changed, at, path, amount)
-  limb = tree.limbs()[at]
-  new_limb = changed.limbs()[at]
-  limb_is_as_predicted(limb, new_limb, inner, path[1..], amount, found)
-  limb_moves(tree, changed, at, leeway, inner, limb.then.is_replanned(new_limb.then, path[1..]))
+  one_branch_changes(tree, changed, at, path, amount)
+  branch = tree.spec_branches()[at]
+  new_branch = changed.spec_branches()[at]
+  branch_is_as_predicted(branch, new_branch, inner, path[1..], amount, found)
+  branch_moves(
+    tree,
+    changed,
+    at,
+    leeway,
+    inner,
+    branch.then.is_replanned(new_branch.then, path[1..]),
+  )
 }
 
-spec fn Limb.becomes(self, changed: Limb, rest: [Text], amount: Rational) -> Bool {
+spec fn SpecBranch.becomes(self, changed: SpecBranch, rest: [Text], amount: Rational) -> Bool {
   if rest.is_empty() {
     changed.payoff == amount and identical(changed.then, @then)
   } else {
@@ -168,47 +180,49 @@ spec fn Tree.is_replanned_with(self, changed: Tree, at: Int, is_replanned: Bool)
   }
 }
 
-proof fn one_limb_changes(tree: Tree, changed: Tree, at: Int, path: [Text], amount: Rational) {
-  require not path.is_empty(), tree.limb_labeled(path[0]) == at, tree.becomes(changed, path, amount)
-  claim tree.moves_to(changed, at) and changed.limbs().size == tree.limbs().size
-  claim tree.limbs()[at].becomes(changed.limbs()[at], path[1..], amount)
+proof fn one_branch_changes(tree: Tree, changed: Tree, at: Int, path: [Text], amount: Rational) {
+  require not path.is_empty(),
+    tree.branch_labeled(path[0]) == at,
+    tree.becomes(changed, path, amount)
+  claim tree.moves_to(changed, at) and changed.spec_branches().size == tree.spec_branches().size
+  claim tree.spec_branches()[at].becomes(changed.spec_branches()[at], path[1..], amount)
   claim tree.is_replanned(changed, path) == tree.is_replanned_with(
     changed,
     at,
-    tree.limbs()[at].then.is_replanned(changed.limbs()[at].then, path[1..]),
+    tree.spec_branches()[at].then.is_replanned(changed.spec_branches()[at].then, path[1..]),
   )
 
   if tree.node is :choice(choice) { prove choice.position(path[0]) == at }
   if tree.node is :chance(events) { prove events.find_where(each => each.label == path[0]) == at }
 }
 
-proof fn limb_is_as_predicted(
-  limb: Limb,
-  changed: Limb,
+proof fn branch_is_as_predicted(
+  branch: SpecBranch,
+  changed: SpecBranch,
   leeway: Leeway,
   rest: [Text],
   amount: Rational,
   found: BreakEven?,
 ) {
-  require limb.predicts(leeway, rest, found), limb.becomes(changed, rest, amount)
+  require branch.predicts(leeway, rest, found), branch.becomes(changed, rest, amount)
   claim is_past(found, amount) == leeway.is_upset_by(
-    changed.worth().minus(limb.worth()),
-    limb.then.is_replanned(changed.then, rest),
+    changed.worth().minus(branch.worth()),
+    branch.then.is_replanned(changed.then, rest),
   )
 
-  worth = limb.then.expected_payoff.value()
+  worth = branch.then.expected_payoff.value()
   if rest.is_empty() {
-    rational.common_term_cancels(amount, limb.payoff, worth)
+    rational.common_term_cancels(amount, branch.payoff, worth)
   } else {
-    rational.common_term_cancels(changed.then.expected_payoff.value(), worth, limb.payoff)
+    rational.common_term_cancels(changed.then.expected_payoff.value(), worth, branch.payoff)
     prove is_past(found, amount) == leeway.is_upset_by(
-      limb.then.shift_to(changed.then),
-      limb.then.is_replanned(changed.then, rest),
+      branch.then.shift_to(changed.then),
+      branch.then.is_replanned(changed.then, rest),
     )
   }
 }
 
-proof fn limb_moves(
+proof fn branch_moves(
   tree: Tree,
   changed: Tree,
   at: Int,
@@ -217,12 +231,14 @@ proof fn limb_moves(
   is_replanned: Bool,
 ) {
   require tree.moves_to(changed, at), leeway.leads_into_branch(inner, tree, at)
-  claim inner.is_upset_by(changed.limbs()[at].worth().minus(tree.limbs()[at].worth()), is_replanned)
-    == leeway.is_upset_by(tree.shift_to(changed), tree.is_replanned_with(changed, at, is_replanned))
+  claim inner.is_upset_by(
+    changed.spec_branches()[at].worth().minus(tree.spec_branches()[at].worth()),
+    is_replanned,
+  ) == leeway.is_upset_by(tree.shift_to(changed), tree.is_replanned_with(changed, at, is_replanned))
 
   if tree.node is :choice(before) and changed.node is :choice(after) {
-    prove tree.limbs()[at].worth() == before.options[at].worth()
-    prove changed.limbs()[at].worth() == after.options[at].worth()
+    prove tree.spec_branches()[at].worth() == before.options[at].worth()
+    prove changed.spec_branches()[at].worth() == after.options[at].worth()
     prove tree.shift_to(changed) == after.worth().minus(before.worth())
     if at == before.best {
       best_option_moves(before, after, leeway, inner, is_replanned)
@@ -232,8 +248,8 @@ proof fn limb_moves(
   }
 
   if tree.node is :chance(before) and changed.node is :chance(after) {
-    prove tree.limbs()[at].worth() == before[at].worth()
-    prove changed.limbs()[at].worth() == after[at].worth()
+    prove tree.spec_branches()[at].worth() == before[at].worth()
+    prove changed.spec_branches()[at].worth() == after[at].worth()
     event_moves(before, after, at)
   }
 }

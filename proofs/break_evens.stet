@@ -26,7 +26,7 @@ spec fn Tree.covers(self, root: Tree, here: [Text], listed: [BreakEven], count: 
 spec fn Tree.is_below(self, path: [Text], count: Int) -> Bool {
   not path.is_empty()
     and @payoff_at(path) is not none
-    and @limb_labeled(path[0]) is some(at)
+    and @branch_labeled(path[0]) is some(at)
     and at < count
 }
 
@@ -38,12 +38,12 @@ proof fn covers_none_at_first(tree: Tree, root: Tree, here: [Text], listed: [Bre
   claim tree.covers(root, here, listed, 0)
 }
 
-proof fn label_finds_its_limb(tree: Tree, at: Int) {
-  require 0 <= at < tree.limbs().size
-  claim tree.limb_labeled(tree.limbs()[at].label) == at
+proof fn label_finds_its_branch(tree: Tree, at: Int) {
+  require 0 <= at < tree.spec_branches().size
+  claim tree.branch_labeled(tree.spec_branches()[at].label) == at
 }
 
-proof fn limb_stands_in(
+proof fn branch_stands_in(
   tree: Tree,
   root: Tree,
   here: [Text],
@@ -51,42 +51,42 @@ proof fn limb_stands_in(
   inner: Leeway,
   at: Int,
 ) {
-  spec limb = tree.limbs()[at]
+  spec branch = tree.spec_branches()[at]
 
-  require 0 <= at < tree.limbs().size,
+  require 0 <= at < tree.spec_branches().size,
     tree.stands_in(root, here, leeway),
     leeway.leads_into_branch(inner, tree, at)
 
-  claim limb.then.stands_in(root, here + [limb.label], inner)
+  claim branch.then.stands_in(root, here + [branch.label], inner)
   claim every found: BreakEven? {
-    if inner.is_told_by(found, limb.payoff) {
-      root.predicts(:unopposed, here + [limb.label], found)
+    if inner.is_told_by(found, branch.payoff) {
+      root.predicts(:unopposed, here + [branch.label], found)
     }
   }
 
-  label_finds_its_limb(tree, at)
+  label_finds_its_branch(tree, at)
   prove every found: BreakEven? {
-    if inner.is_told_by(found, limb.payoff) {
-      root.predicts(:unopposed, here + [limb.label], found)
+    if inner.is_told_by(found, branch.payoff) {
+      root.predicts(:unopposed, here + [branch.label], found)
     }
   } by {
-    prediction_rises(tree, leeway, inner, at, [limb.label], found)
+    prediction_rises(tree, leeway, inner, at, [branch.label], found)
   }
 
   prove every rest: AnyPath {
     every found: BreakEven? {
-      if limb.then.predicts(inner, rest.labels, found) {
-        root.predicts(:unopposed, here + [limb.label] + rest.labels, found)
+      if branch.then.predicts(inner, rest.labels, found) {
+        root.predicts(:unopposed, here + [branch.label] + rest.labels, found)
       }
     }
   } by {
-    path = [limb.label] + rest.labels
+    path = [branch.label] + rest.labels
     prediction_rises(tree, leeway, inner, at, path, found)
   }
 }
 
 // A branch adds its own point to the list, and then those below it.
-proof fn one_more_limb_is_covered(
+proof fn one_more_branch_is_covered(
   tree: Tree,
   root: Tree,
   here: [Text],
@@ -95,23 +95,25 @@ proof fn one_more_limb_is_covered(
   with_own: [BreakEven],
   listed: [BreakEven],
 ) {
-  spec limb = tree.limbs()[at]
+  spec branch = tree.spec_branches()[at]
 
-  require 0 <= at < tree.limbs().size, keeps_paths(earlier, with_own), keeps_paths(with_own, listed)
-  require tree.covers(root, here, earlier, at), root.is_covered(here + [limb.label], with_own)
-  require limb.then.covers(root, here + [limb.label], listed, limb.then.limbs().size)
+  require 0 <= at < tree.spec_branches().size,
+    keeps_paths(earlier, with_own),
+    keeps_paths(with_own, listed)
+  require tree.covers(root, here, earlier, at), root.is_covered(here + [branch.label], with_own)
+  require branch.then.covers(root, here + [branch.label], listed, branch.then.spec_branches().size)
 
   claim tree.covers(root, here, listed, at + 1)
 
   prove every rest: [Text] {
     if tree.is_below(rest, at + 1) { root.is_covered(here + rest, listed) }
   } by {
-    payoff_is_in_a_limb(tree, rest)
+    payoff_is_in_a_branch(tree, rest)
     if not tree.is_below(rest, at) {
-      prove here + rest == here + [limb.label] + rest[1..]
+      prove here + rest == here + [branch.label] + rest[1..]
       if rest.size > 1 {
-        payoff_is_in_a_limb(limb.then, rest[1..])
-        prove limb.then.is_below(rest[1..], limb.then.limbs().size)
+        payoff_is_in_a_branch(branch.then, rest[1..])
+        prove branch.then.is_below(rest[1..], branch.then.spec_branches().size)
       }
     }
   }

@@ -17,22 +17,6 @@ spec fn Margin.is_used_up_by(self, move: Rational) -> Bool {
   move.passes(@distance.value(), @changes_at_tie)
 }
 
-// A branch of either kind.
-spec data Limb { label: Text, payoff: Rational, then: Tree }
-
-spec fn Tree.limbs(self) -> [Limb] {
-  match @node {
-    :end => []
-    :choice(choice) => choice.options.map(each => Limb {
-      label: each.label,
-      payoff: each.payoff.value(),
-      then: each.then,
-    })
-    :chance(events) =>
-      events.map(each => Limb { label: each.label, payoff: each.payoff.value(), then: each.then })
-  }
-}
-
 spec fn Choice.is_folded(self) -> Bool { is_first_highest(@options, @options.size, @best) }
 spec fn Choice.worth(self) -> Rational { @options[@best].worth() }
 

@@ -216,19 +216,19 @@ spec fn events_allow(events: [Event], count: Int, name: Str, x: Rational) -> Boo
   every i in 0..min(count, events.size) { zero().at_most(events[i].probability_after(name, x)) }
 }
 
-spec fn limbs_allow(limbs: [Limb], count: Int, name: Str, x: Rational) -> Bool {
-  every i in 0..min(count, limbs.size) { limbs[i].then.allows_shift(name, x) }
+spec fn branches_allow(branches: [SpecBranch], count: Int, name: Str, x: Rational) -> Bool {
+  every i in 0..min(count, branches.size) { branches[i].then.allows_shift(name, x) }
 }
 
-proof fn limbs_decide(tree: Tree, name: Str) {
-  spec limbs = tree.limbs()
+proof fn branches_decide(tree: Tree, name: Str) {
+  spec branches = tree.spec_branches()
 
   claim tree.compounds(name)
-    == ((any i in 0..limbs.size { limbs[i].then.compounds(name) })
+    == ((any i in 0..branches.size { branches[i].then.compounds(name) })
       or (tree.node is :chance(events) and any i in 0..events.size { events[i].compounds(name) }))
   claim every x: Rational {
     tree.allows_shift(name, x)
-      == (limbs_allow(limbs, limbs.size, name, x)
+      == (branches_allow(branches, branches.size, name, x)
         and if tree.node is :chance(events) {
           events_allow(events, events.size, name, x)
         } else {
