@@ -23,7 +23,7 @@ part proofs/break_evens
 part proofs/figures
 part proofs/ranges
 
-import ./curve { Curve, Cut, Pick, Picks, Piece, Span }
+import ./curve { Curve, Cut, Line, Pick, Picks, Piece, Span }
 import ./fraction { Unreduced }
 import ./name_map { NameMap }
 import ./percent

@@ -85,24 +85,24 @@ pub Plan is Shown {
 }
 
 fn Plan.indented(self, depth: Size) -> Text {
-  var lines = List<Line>()
+  var lines = List<PrintedLine>()
   @add_lines(depth, edit lines)
-  if lines.is_empty() { lines.push(Line { depth, text: "nothing to choose" }) }
+  if lines.is_empty() { lines.push(PrintedLine { depth, text: "nothing to choose" }) }
   lines.map(line => "  ".repeat(line.depth) + line.text).join("\n")
 }
 
-type Line { depth: Size, text: Text }
+type PrintedLine { depth: Size, text: Text }
 
-fn Plan.add_lines(self, depth: Size, edit lines: List<Line>) {
+fn Plan.add_lines(self, depth: Size, edit lines: List<PrintedLine>) {
   match self {
     :done | :impossible => {}
     :choose(label, rest) => {
-      lines.push(Line { depth, text: "choose {label}" })
+      lines.push(PrintedLine { depth, text: "choose {label}" })
       rest.add_lines(depth, edit lines)
     }
     :wait(responses) => for response in responses {
       start = lines.size
-      lines.push(Line { depth, text: "if {response.event}:" })
+      lines.push(PrintedLine { depth, text: "if {response.event}:" })
       response.plan.add_lines(depth + 1, edit lines)
       if lines.size == start + 1 { lines.truncate(start) }
     }

@@ -142,7 +142,7 @@ fn Tree.range_of(self, piece: Piece, name: Str, present: Fraction, span: Span) -
   }
 }
 
-fn end_at(cut: Cut, is_included: Bool, present: Fraction, worth: curve.Line) -> End? {
+fn end_at(cut: Cut, is_included: Bool, present: Fraction, worth: Line) -> End? {
   (:just_below(shift) | :just_above(shift)) = cut else return none
   End { value: present.add(shift), is_included, expected_payoff: worth.at(shift) }
 }
@@ -249,15 +249,13 @@ fn Terms.follows(self, name: Str) -> Bool {
   @multiples.get(name) is some(multiple) and not multiple.is_zero()
 }
 
-fn Terms.line(self, present: Fraction, name: Str) -> curve.Line {
+fn Terms.line(self, present: Fraction, name: Str) -> Line {
   claim every x: Rational { result.value_at(x) == @shifted(present.value(), name, x) }
 
-  curve.Line { present, slope: multiple_in(@multiples, name) }
+  Line { present, slope: multiple_in(@multiples, name) }
 }
 
-fn Event.probability_line(self, name: Str) -> curve.Line {
-  @probability_terms.line(@probability, name)
-}
+fn Event.probability_line(self, name: Str) -> Line { @probability_terms.line(@probability, name) }
 
 // The tree's worth at each shift. A new piece starts only where the best plan changes.
 fn Tree.curve(self, name: Str) -> Curve {
