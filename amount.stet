@@ -7,18 +7,6 @@ part of decisions
 pub type Amount { pub readonly present: Fraction, terms: Terms }
   claim @terms.come_to(@present)
 
-// The figures in an amount: the present value of each, and how many times the amount counts it.
-// `total` is what the whole amount comes to at those values.
-pub type Terms { figures: NameMap, multiples: NameMap, total: Box<Fraction>? }
-  claim (@total is none) == @figures.is_empty()
-  claim have_the_same_names(@figures, @multiples)
-
-pub fn Terms.empty() -> Terms {
-  claim result.is_empty()
-
-  Terms { figures: NameMap.empty(), multiples: NameMap.empty(), total: none }
-}
-
 pub fn Amount.fixed(take value: Fraction) -> Amount {
   claim result.present.value() == (old value).value() and result.terms.is_empty()
 
@@ -118,124 +106,4 @@ fn amount_of(take present: Fraction, take figures: NameMap, take multiples: Name
 
   total: Box<Fraction>? = if figures.is_empty() { none } else { Box.of(copy present) }
   Amount { present, terms: Terms { figures, multiples, total } }
-}
-
-fn Terms.differ_from(self, number: Fraction) -> Bool {
-  @total is some(total) and total.compare(number) != 0
-}
-
-// This and `add_multiples` put the smaller map into the larger, so that adding a few figures to
-// many is quick.
-fn join_figures(a: NameMap, b: NameMap) -> NameMap fails Refusal {
-  claim succeeds == agree(a, b)
-  claim if succeeds { is_union(result, a, b) }
-
-  if a.size() < b.size() { with_figures(b, a) } else { with_figures(a, b) }
-}
-
-fn with_figures(known: NameMap, more: NameMap) -> NameMap fails Refusal {
-  claim succeeds == agree(known, more)
-  claim if succeeds { is_union(result, known, more) }
-
-  var joined = known
-  entries = more.entries()
-  for at, entry in entries {
-    invariant every i in 0..at {
-      joined.value_of(entries[i].name) == more.value_of(entries[i].name)
-    }
-
-    invariant every name: Text {
-      joined.value_of(name) == known.value_of(name)
-        or (known.value_of(name) is none and joined.value_of(name) == more.value_of(name))
-    }
-
-    if known.get(entry.name) is some(value) {
-      if value.compare(entry.number) != 0 { fail :two_values(entry.name) }
-    } else {
-      joined.put(entry.name, entry.number)
-    }
-  }
-
-  joined
-}
-
-fn add_multiples(a: NameMap, b: NameMap) -> NameMap {
-  claim is_sum(result, a, b)
-
-  if a.size() < b.size() { with_multiples(b, a) } else { with_multiples(a, b) }
-}
-
-fn with_multiples(known: NameMap, more: NameMap) -> NameMap {
-  claim is_sum(result, known, more)
-
-  var sum = known
-  entries = more.entries()
-  for at, entry in entries {
-    invariant every i in 0..at {
-      sum.value_of(entries[i].name)
-        == multiple_of(known, entries[i].name).plus(entries[i].number.value())
-    }
-
-    invariant every name: Text {
-      more.value_of(name) is not none or sum.value_of(name) == known.value_of(name)
-    }
-
-    sum.put(entry.name, multiple_in(known, entry.name).add(entry.number))
-  }
-
-  prove every name: Text {
-    multiple_of(known, name).plus(zero()) == multiple_of(known, name)
-  } by {
-    rational.identities(multiple_of(known, name))
-  }
-
-  sum
-}
-
-fn multiple_in(multiples: NameMap, name: Str) -> Fraction {
-  claim result.value() == multiple_of(multiples, name)
-
-  multiples.get(name) else Fraction.whole(0)
-}
-
-// The claims above are written in terms of these definitions, which are never compiled.
-
-spec fn Terms.is_empty(self) -> Bool {
-  @total is none and every name: Text { @figures.value_of(name) is none }
-}
-
-// The number is the amount that these terms are from. If that had no figures, any number will do.
-spec fn Terms.come_to(self, number: Fraction) -> Bool {
-  some(total) = @total else return true
-  total.value() == number.value()
-}
-
-spec fn Terms.multiple(self, name: Str) -> Rational { multiple_of(@multiples, name) }
-
-spec fn multiple_of(multiples: NameMap, name: Str) -> Rational {
-  multiples.value_of(name) else zero()
-}
-
-// No name has one value here and another there.
-spec fn agree(a: NameMap, b: NameMap) -> Bool {
-  every name: Text {
-    a.value_of(name) is none or b.value_of(name) is none or a.value_of(name) == b.value_of(name)
-  }
-}
-
-spec fn have_the_same_names(a: NameMap, b: NameMap) -> Bool {
-  every name: Text { (a.value_of(name) is none) == (b.value_of(name) is none) }
-}
-
-spec fn is_union(joined: NameMap, a: NameMap, b: NameMap) -> Bool {
-  every name: Text {
-    joined.value_of(name) == (a.value_of(name) else b.value_of(name))
-  }
-}
-
-spec fn is_sum(sum: NameMap, a: NameMap, b: NameMap) -> Bool {
-  every name: Text {
-    multiple_of(sum, name) == multiple_of(a, name).plus(multiple_of(b, name))
-      and (sum.value_of(name) is none) == (a.value_of(name) is none and b.value_of(name) is none)
-  }
 }

@@ -5,6 +5,7 @@ pub module
 
 part branch
 part amount
+part terms
 part plan
 part outcomes
 part report

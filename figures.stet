@@ -1,4 +1,4 @@
-// Listing and setting the figures of a whole tree.
+// The figures of a whole tree: which it has, which it moves with, and how one is set.
 
 part of decisions
 
@@ -121,6 +121,41 @@ fn Move.apply(self, edit present: Fraction, edit terms: Terms) {
   terms.figures.put(@name, @value)
 }
 
+// Whether any number in the tree moves with the figure. It's not enough that the tree has it, since
+// its multiples may all be 0.
+fn Tree.follows(self, name: Str) -> Bool {
+  claim result == @moves_with(name)
+
+  proof absent_figure_moves_nothing(self, name)
+
+  if not @figure_values.has(name) { return false }
+  match @node {
+    :end => {}
+    :choice(choice) => for at, option in choice.options {
+      // These invariants spare the prover a long search, which a caller's release would repeat.
+      invariant every i in 0..at {
+        choice.options[i].payoff_terms.multiple(name) == zero()
+          and not choice.options[i].then.moves_with(name)
+      }
+
+      if option.payoff_terms.follows(name) or option.then.follows(name) { return true }
+    }
+    :chance(events) => for at, event in events {
+      // Likewise, nothing moves in the events so far.
+      invariant every i in 0..at {
+        events[i].probability_terms.multiple(name) == zero()
+          and events[i].payoff_terms.multiple(name) == zero()
+          and not events[i].then.moves_with(name)
+      }
+
+      if event.probability_terms.follows(name) { return true }
+      if event.payoff_terms.follows(name) or event.then.follows(name) { return true }
+    }
+  }
+
+  false
+}
+
 fn figures_of_options(options: [Option]) -> NameMap fails Refusal {
   claim succeeds == options_agree(options)
   claim if succeeds { lists_options(result, options) }
@@ -187,9 +222,20 @@ fn refuse_unbalanced(events: [Event]) fails Refusal {
 
 // The claims above are written in terms of these definitions, which are never compiled.
 
-// What a number that's `present` now comes to, once the figure has risen by `shift`.
-spec fn Terms.shifted(self, present: Rational, name: Str, shift: Rational) -> Rational {
-  present.plus(@multiple(name).times(shift))
+// Some number in the tree has a multiple of the figure that isn't 0.
+spec fn Tree.moves_with(self, name: Str) -> Bool {
+  match @node {
+    :end => false
+    :choice(choice) => any i in 0..choice.options.size {
+      choice.options[i].payoff_terms.multiple(name) != zero()
+        or choice.options[i].then.moves_with(name)
+    }
+    :chance(events) => any i in 0..events.size {
+      events[i].probability_terms.multiple(name) != zero()
+        or events[i].payoff_terms.multiple(name) != zero()
+        or events[i].then.moves_with(name)
+    }
+  }
 }
 
 // The shift makes no probability negative, anywhere in the tree.

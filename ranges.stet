@@ -208,53 +208,6 @@ fn Event.narrow(self, name: Str, edit allowed: Span) fails CompoundedFigure {
   allowed.keep_where_not_negative(@probability_line(name))
 }
 
-// Whether any number in the tree moves with the figure. It's not enough that the tree has it, since
-// its multiples may all be 0.
-fn Tree.follows(self, name: Str) -> Bool {
-  claim result == @moves_with(name)
-
-  proof absent_figure_moves_nothing(self, name)
-
-  if not @figure_values.has(name) { return false }
-  match @node {
-    :end => {}
-    :choice(choice) => for at, option in choice.options {
-      // These invariants spare the prover a long search, which a caller's release would repeat.
-      invariant every i in 0..at {
-        choice.options[i].payoff_terms.multiple(name) == zero()
-          and not choice.options[i].then.moves_with(name)
-      }
-
-      if option.payoff_terms.follows(name) or option.then.follows(name) { return true }
-    }
-    :chance(events) => for at, event in events {
-      // Likewise, nothing moves in the events so far.
-      invariant every i in 0..at {
-        events[i].probability_terms.multiple(name) == zero()
-          and events[i].payoff_terms.multiple(name) == zero()
-          and not events[i].then.moves_with(name)
-      }
-
-      if event.probability_terms.follows(name) { return true }
-      if event.payoff_terms.follows(name) or event.then.follows(name) { return true }
-    }
-  }
-
-  false
-}
-
-fn Terms.follows(self, name: Str) -> Bool {
-  claim result == (@multiple(name) != zero())
-
-  @multiples.get(name) is some(multiple) and not multiple.is_zero()
-}
-
-fn Terms.line(self, present: Fraction, name: Str) -> Line {
-  claim every x: Rational { result.value_at(x) == @shifted(present.value(), name, x) }
-
-  Line { present, slope: multiple_in(@multiples, name) }
-}
-
 fn Event.probability_line(self, name: Str) -> Line { @probability_terms.line(@probability, name) }
 
 // The tree's worth at each shift. A new piece starts only where the best plan changes.
@@ -502,20 +455,4 @@ spec fn Tree.compounds(self, name: Str) -> Bool {
 spec fn Event.compounds(self, name: Str) -> Bool {
   @probability_terms.multiple(name) != zero()
     and (@payoff_terms.multiple(name) != zero() or @then.moves_with(name))
-}
-
-// Some number in the tree has a multiple of the figure that isn't 0.
-spec fn Tree.moves_with(self, name: Str) -> Bool {
-  match @node {
-    :end => false
-    :choice(choice) => any i in 0..choice.options.size {
-      choice.options[i].payoff_terms.multiple(name) != zero()
-        or choice.options[i].then.moves_with(name)
-    }
-    :chance(events) => any i in 0..events.size {
-      events[i].probability_terms.multiple(name) != zero()
-        or events[i].payoff_terms.multiple(name) != zero()
-        or events[i].then.moves_with(name)
-    }
-  }
 }
