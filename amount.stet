@@ -5,7 +5,7 @@ part of decisions
 // A fixed amount plus exact multiples of any figures, such as -100 - price. `present` is what it
 // comes to at the figures' present values.
 pub type Amount { pub readonly present: Fraction, terms: Terms }
-  claim @terms.come_to(@present)
+  claim not @terms.spec_is_overwritten(@present)
 
 pub fn Amount.fixed(take value: Fraction) -> Amount {
   claim result.present.value() == (old value).value() and result.terms.is_empty()
@@ -104,6 +104,6 @@ pub fn Amount.mul(self, factor: Fraction) -> Amount {
 fn amount_of(take present: Fraction, take figures: NameMap, take multiples: NameMap) -> Amount {
   proved require have_the_same_names(figures, multiples)
 
-  total: Box<Fraction>? = if figures.is_empty() { none } else { Box.of(copy present) }
-  Amount { present, terms: Terms { figures, multiples, total } }
+  recorded: Box<Fraction>? = if figures.is_empty() { none } else { Box.of(copy present) }
+  Amount { present, terms: Terms { figures, multiples, recorded } }
 }

@@ -49,7 +49,7 @@ pub data Option {
 }
 
 pub fn Option.new(take label: Text, take payoff: Amount, take then: Tree = Tree.end()) -> Option {
-  claim result.is_as_written()
+  claim not result.spec_is_overwritten()
   claim result.payoff.value() == (old payoff).present.value()
     and identical(result.payoff_terms, (old payoff).terms)
 
@@ -72,7 +72,7 @@ pub fn Event.new(
   take payoff: Amount = Amount.whole(0),
   take then: Tree = Tree.end(),
 ) -> Event {
-  claim result.is_as_written()
+  claim not result.spec_is_overwritten()
   claim result.probability.value() == (old probability).present.value()
     and identical(result.probability_terms, (old probability).terms)
   claim result.payoff.value() == (old payoff).present.value()
@@ -94,7 +94,7 @@ pub fn Event.new(
 pub type Tree { node: Node, pub readonly expected_payoff: Fraction, figure_values: NameMap }
   claim @node.folds_to(@expected_payoff.value())
   claim @node.has_figures(@figure_values)
-  claim @node.is_as_written()
+  claim not @node.spec_is_overwritten()
 
 type Node = end | choice(Choice) | chance(List<Event>)
 type Choice { options: List<Option>, best: Size } where best < options.size
@@ -139,7 +139,7 @@ pub fn Tree.choice(take options: List<Option>) -> Tree fails Refusal {
     == ((old options).size > 0
       and are_distinct((old options).map(each => each.label))
       and options_agree(old options)
-      and every option in old options { option.is_as_written() })
+      and every option in old options { not option.spec_is_overwritten() })
   claim if succeeds {
     result.node is :choice(kept) and identical(kept.options, old options)
   }
@@ -189,7 +189,7 @@ pub fn Tree.chance(take events: List<Event>) -> Tree fails Refusal {
       and are_distinct(given.map(each => each.label))
       and events_agree(given)
       and is_balanced(given)
-      and every event in given { event.is_as_written() })
+      and every event in given { not event.spec_is_overwritten() })
   claim if succeeds { result.node is :chance(kept) and identical(kept, given) }
   claim if are_distinct(given.map(each => each.label))
       and events_agree(given)
@@ -253,15 +253,15 @@ pub fn Event.expected_payoff(self) -> Fraction {
 }
 
 fn Option.is_overwritten(self) -> Bool {
-  claim result == not @is_as_written()
+  claim result == @spec_is_overwritten()
 
-  @payoff_terms.differ_from(@payoff)
+  @payoff_terms.is_overwritten(@payoff)
 }
 
 fn Event.is_overwritten(self) -> Bool {
-  claim result == not @is_as_written()
+  claim result == @spec_is_overwritten()
 
-  @probability_terms.differ_from(@probability) or @payoff_terms.differ_from(@payoff)
+  @probability_terms.is_overwritten(@probability) or @payoff_terms.is_overwritten(@payoff)
 }
 
 // Plans and paths name branches by their labels, so a repeated one would be ambiguous.
@@ -293,20 +293,20 @@ spec fn Node.folds_to(self, worth: Rational) -> Bool {
   }
 }
 
-// Each number that follows figures equals the amount that it was made from, at their present
+// Some number that follows figures differs from the amount that it was made from, at their present
 // values.
-spec fn Node.is_as_written(self) -> Bool {
+spec fn Node.spec_is_overwritten(self) -> Bool {
   match self {
-    :end => true
-    :choice(choice) => every option in choice.options { option.is_as_written() }
-    :chance(events) => every event in events { event.is_as_written() }
+    :end => false
+    :choice(choice) => any option in choice.options { option.spec_is_overwritten() }
+    :chance(events) => any event in events { event.spec_is_overwritten() }
   }
 }
 
-spec fn Option.is_as_written(self) -> Bool { @payoff_terms.come_to(@payoff) }
+spec fn Option.spec_is_overwritten(self) -> Bool { @payoff_terms.spec_is_overwritten(@payoff) }
 
-spec fn Event.is_as_written(self) -> Bool {
-  @probability_terms.come_to(@probability) and @payoff_terms.come_to(@payoff)
+spec fn Event.spec_is_overwritten(self) -> Bool {
+  @probability_terms.spec_is_overwritten(@probability) or @payoff_terms.spec_is_overwritten(@payoff)
 }
 
 spec fn Option.worth(self) -> Rational { @payoff.value().plus(@then.expected_payoff.value()) }

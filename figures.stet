@@ -73,7 +73,7 @@ fn Tree.moved(take self, move: Move) -> Tree fails Refusal {
         invariant every i in 0..at {
           move.turns_option(before[i], options[i])
             and before[i].then.allows_shift(move.name, shift)
-            and options[i].is_as_written()
+            and not options[i].spec_is_overwritten()
         }
 
         move.apply(edit option.payoff, edit option.payoff_terms)
@@ -92,7 +92,7 @@ fn Tree.moved(take self, move: Move) -> Tree fails Refusal {
         invariant every i in 0..at {
           move.turns_event(before[i], events[i])
             and before[i].then.allows_shift(move.name, shift)
-            and events[i].is_as_written()
+            and not events[i].spec_is_overwritten()
         }
 
         move.apply(edit event.probability, edit event.probability_terms)
@@ -109,7 +109,9 @@ fn Tree.moved(take self, move: Move) -> Tree fails Refusal {
 fn Move.apply(self, edit present: Fraction, edit terms: Terms) {
   claim present.value() == (old terms).shifted((old present).value(), @name, @shift.value())
   claim @turns_terms(old terms, terms)
-  claim if (old terms).come_to(old present) { terms.come_to(present) }
+  claim if not (old terms).spec_is_overwritten(old present) {
+    not terms.spec_is_overwritten(present)
+  }
 
   proof rational.identities(@shift.value())
   proof rational.identities(present.value())
@@ -117,7 +119,11 @@ fn Move.apply(self, edit present: Fraction, edit terms: Terms) {
   multiple = terms.multiples.get(@name) else return
   change = multiple.mul(@shift)
   present = present.add(change)
-  if edit terms.total is some(total) { total.value = total.value.add(change) }
+
+  // The recorded value has to change inside its box. An optimized build inlines this function in
+  // `Tree.moved`, where making a new box can double each frame, so that 100,000 levels don't fit on
+  // the stack. test/optimized_size.sh checks that they do.
+  if edit terms.recorded is some(recorded) { recorded.value = recorded.value.add(change) }
   terms.figures.put(@name, @value)
 }
 
@@ -164,8 +170,8 @@ fn figures_of_options(options: [Option]) -> NameMap fails Refusal {
   for at, option in options {
     invariant lists_options(found, options[..at])
 
-    add_figures(edit found, option.payoff_terms.figures)
-    add_figures(edit found, option.then.figure_values)
+    join_figures_into(edit found, option.payoff_terms.figures)
+    join_figures_into(edit found, option.then.figure_values)
   }
 
   found
@@ -179,20 +185,12 @@ fn figures_of_events(events: [Event]) -> NameMap fails Refusal {
   for at, event in events {
     invariant lists_events(found, events[..at])
 
-    add_figures(edit found, event.probability_terms.figures)
-    add_figures(edit found, event.payoff_terms.figures)
-    add_figures(edit found, event.then.figure_values)
+    join_figures_into(edit found, event.probability_terms.figures)
+    join_figures_into(edit found, event.payoff_terms.figures)
+    join_figures_into(edit found, event.then.figure_values)
   }
 
   found
-}
-
-// Most branches have no figures, and then this costs next to nothing.
-inline fn add_figures(edit found: NameMap, more: NameMap) fails Refusal {
-  claim succeeds == agree(old found, more)
-  claim if succeeds { is_union(found, old found, more) }
-
-  if not more.is_empty() { found = join_figures(found, more) }
 }
 
 // If a figure's multiples didn't total zero, setting it would change the total probability.

@@ -3,19 +3,25 @@
 part of decisions
 
 // The figures in an amount: the present value of each, and how many times the amount counts it.
-// `total` is what the whole amount comes to at those values.
-pub type Terms { figures: NameMap, multiples: NameMap, total: Box<Fraction>? }
-  claim (@total is none) == @figures.is_empty()
+//
+// `recorded` repeats the amount's `present` value, to catch overwriting. A caller can write over a
+// branch's number, but not over this private copy, so the two then differ. It's boxed to keep every
+// branch small, since most numbers have no figures, and record nothing.
+pub type Terms { figures: NameMap, multiples: NameMap, recorded: Box<Fraction>? }
+  claim (@recorded is none) == @figures.is_empty()
   claim have_the_same_names(@figures, @multiples)
 
 pub fn Terms.empty() -> Terms {
   claim result.is_empty()
 
-  Terms { figures: NameMap.empty(), multiples: NameMap.empty(), total: none }
+  Terms { figures: NameMap.empty(), multiples: NameMap.empty(), recorded: none }
 }
 
-fn Terms.differ_from(self, number: Fraction) -> Bool {
-  @total is some(total) and total.compare(number) != 0
+// Whether the number that's beside these terms in a branch has been overwritten.
+fn Terms.is_overwritten(self, number: Fraction) -> Bool {
+  claim result == @spec_is_overwritten(number)
+
+  @recorded is some(recorded) and recorded.compare(number) != 0
 }
 
 fn Terms.follows(self, name: Str) -> Bool {
@@ -36,26 +42,20 @@ fn join_figures(a: NameMap, b: NameMap) -> NameMap fails Refusal {
   claim succeeds == agree(a, b)
   claim if succeeds { is_union(result, a, b) }
 
-  if a.size() < b.size() { with_figures(b, a) } else { with_figures(a, b) }
-}
-
-fn with_figures(known: NameMap, more: NameMap) -> NameMap fails Refusal {
-  claim succeeds == agree(known, more)
-  claim if succeeds { is_union(result, known, more) }
-
-  var joined = known
-  entries = more.entries()
+  (larger, smaller) = if a.size() < b.size() { (b, a) } else { (a, b) }
+  var joined = larger
+  entries = smaller.entries()
   for at, entry in entries {
     invariant every i in 0..at {
-      joined.value_of(entries[i].name) == more.value_of(entries[i].name)
+      joined.value_of(entries[i].name) == smaller.value_of(entries[i].name)
     }
 
     invariant every name: Text {
-      joined.value_of(name) == known.value_of(name)
-        or (known.value_of(name) is none and joined.value_of(name) == more.value_of(name))
+      joined.value_of(name) == larger.value_of(name)
+        or (larger.value_of(name) is none and joined.value_of(name) == smaller.value_of(name))
     }
 
-    if known.get(entry.name) is some(value) {
+    if larger.get(entry.name) is some(value) {
       if value.compare(entry.number) != 0 { fail :two_values(entry.name) }
     } else {
       joined.put(entry.name, entry.number)
@@ -65,34 +65,40 @@ fn with_figures(known: NameMap, more: NameMap) -> NameMap fails Refusal {
   joined
 }
 
+// Most branches have no figures, and then this costs next to nothing.
+inline fn join_figures_into(edit found: NameMap, more: NameMap) fails Refusal {
+  claim succeeds == agree(old found, more)
+  claim if succeeds { is_union(found, old found, more) }
+
+  if not more.is_empty() { found = join_figures(found, more) }
+}
+
 fn add_multiples(a: NameMap, b: NameMap) -> NameMap {
   claim is_sum(result, a, b)
 
-  if a.size() < b.size() { with_multiples(b, a) } else { with_multiples(a, b) }
-}
-
-fn with_multiples(known: NameMap, more: NameMap) -> NameMap {
-  claim is_sum(result, known, more)
-
-  var sum = known
-  entries = more.entries()
+  (larger, smaller) = if a.size() < b.size() { (b, a) } else { (a, b) }
+  var sum = larger
+  entries = smaller.entries()
   for at, entry in entries {
     invariant every i in 0..at {
       sum.value_of(entries[i].name)
-        == multiple_of(known, entries[i].name).plus(entries[i].number.value())
+        == multiple_of(larger, entries[i].name).plus(entries[i].number.value())
     }
 
     invariant every name: Text {
-      more.value_of(name) is not none or sum.value_of(name) == known.value_of(name)
+      smaller.value_of(name) is not none or sum.value_of(name) == larger.value_of(name)
     }
 
-    sum.put(entry.name, multiple_in(known, entry.name).add(entry.number))
+    sum.put(entry.name, multiple_in(larger, entry.name).add(entry.number))
   }
 
+  // The sum is the same whichever map is the larger. This spares the prover a long search.
   prove every name: Text {
-    multiple_of(known, name).plus(zero()) == multiple_of(known, name)
+    multiple_of(sum, name) == multiple_of(a, name).plus(multiple_of(b, name))
   } by {
-    rational.identities(multiple_of(known, name))
+    rational.identities(multiple_of(larger, name))
+    prove multiple_of(sum, name) == multiple_of(larger, name).plus(multiple_of(smaller, name))
+    rational.commutes(multiple_of(a, name), multiple_of(b, name))
   }
 
   sum
@@ -107,13 +113,14 @@ fn multiple_in(multiples: NameMap, name: Str) -> Fraction {
 // The claims above are written in terms of these definitions, which are never compiled.
 
 spec fn Terms.is_empty(self) -> Bool {
-  @total is none and every name: Text { @figures.value_of(name) is none }
+  @recorded is none and every name: Text { @figures.value_of(name) is none }
 }
 
-// The number is the amount that these terms are from. If that had no figures, any number will do.
-spec fn Terms.come_to(self, number: Fraction) -> Bool {
-  some(total) = @total else return true
-  total.value() == number.value()
+// The number isn't the amount that these terms are from. If that had no figures, any number will
+// do.
+spec fn Terms.spec_is_overwritten(self, number: Fraction) -> Bool {
+  some(recorded) = @recorded else return false
+  recorded.value() != number.value()
 }
 
 spec fn Terms.multiple(self, name: Str) -> Rational { multiple_of(@multiples, name) }
