@@ -9,17 +9,17 @@ import ./fraction { Fraction, Unreduced }
 import ./rational { Rational, zero }
 
 // A place that splits the shifts in two. No shift is on a cut, so each boundary has one owner.
-pub type Cut = bottom | just_below(Fraction) | just_above(Fraction) | top
+pub type Cut = below_all | just_below(Fraction) | just_above(Fraction) | above_all
 
 pub fn Cut.precedes(self, other: Cut) -> Bool {
   claim if result { @is_no_later_than(other) } else { other.is_no_later_than(self) }
-  claim if result { self is not :top and other is not :bottom }
+  claim if result { self is not :above_all and other is not :below_all }
 
   proof cuts_are_ordered(self, other)
 
   match (self, other) {
-    (:top, _) | (_, :bottom) => false
-    (:bottom, _) | (_, :top) => true
+    (:above_all, _) | (_, :below_all) => false
+    (:below_all, _) | (_, :above_all) => true
     (:just_below(a), :just_above(b)) => a.compare(b) <= 0
     (:just_below(a) | :just_above(a), :just_below(b) | :just_above(b)) => a.compare(b) < 0
   }
@@ -31,31 +31,49 @@ pub fn earlier(a: Cut, b: Cut) -> Cut {
   if b.precedes(a) { b } else { a }
 }
 
-// The shifts between two cuts.
-pub data Span { from: Cut = :bottom, until: Cut = :top }
+fn later(a: Cut, b: Cut) -> Cut {
+  claim every x: Rational { result.is_below(x) == (a.is_below(x) and b.is_below(x)) }
+
+  if a.precedes(b) { b } else { a }
+}
+
+// The shifts between two cuts. There are none unless `from` precedes `until`.
+pub data Span { from: Cut = :below_all, until: Cut = :above_all }
 
 pub fn Span.keep_where_not_negative(edit self, line: Line) {
   claim every x: Rational {
     @has(x) == ((old self).has(x) and zero().at_most(line.value_at(x)))
   }
 
-  @narrow_to(line.where_not_negative(self))
+  proof level_line_stays(line)
+  root = fraction.quotient(line.present.neg(), line.slope) else {
+    if line.present.sign() < 0 { @from = :above_all }
+    return
+  }
+
+  // A rising line keeps the shifts from its root up, and a falling one those from its root down.
+  proof sign_changes_at_the_root(line, root.value())
+  is_rising = line.slope.sign() > 0
+  match @locate(root) {
+    :below => if not is_rising { @until = :below_all }
+    :above => if is_rising { @from = :above_all }
+    // Finding a long root's lowest terms is slow, so that's done only if it can become an end.
+    :between_ends => if is_rising {
+      @from = later(@from, :just_below(root.reduced()))
+    } else {
+      @until = earlier(@until, :just_above(root.reduced()))
+    }
+  }
 }
 
-fn Span.narrow_to(edit self, other: Span) {
-  claim every x: Rational { @has(x) == ((old self).has(x) and other.has(x)) }
+// A shift that's at one of a span's ends counts as between them, whether or not the span has it.
+type Location = below | between_ends | above
 
-  if @from.precedes(other.from) { @from = other.from }
-  if other.until.precedes(@until) { @until = other.until }
-}
-
-// Returns the bottom or the top for a shift that's beyond that end of the span. Within the span,
-// that does as well as a cut beside the shift, and it saves finding the shift's lowest terms.
-fn Span.side_of(self, shift: Unreduced) -> Cut? {
+fn Span.locate(self, shift: Unreduced) -> Location {
   claim every x: Rational {
-    if result is some(side) and @has(x) {
-      side.is_below(x) == shift.value().at_most(x)
-        and side.is_below(x) == shift.value().less_than(x)
+    if result is not :between_ends and @has(x) {
+      (result is :below) == shift.value().at_most(x)
+        and (result is :below) == shift.value().less_than(x)
     }
   } by {
     // On either side, the span's end lies between the shift and x.
@@ -72,9 +90,9 @@ fn Span.side_of(self, shift: Unreduced) -> Cut? {
     }
   }
 
-  if @from is :just_below(low) | :just_above(low) and shift.compare(low) < 0 { return :bottom }
-  if @until is :just_below(high) | :just_above(high) and shift.compare(high) > 0 { return :top }
-  none
+  if @from is :just_below(low) | :just_above(low) and shift.compare(low) < 0 { return :below }
+  if @until is :just_below(high) | :just_above(high) and shift.compare(high) > 0 { return :above }
+  :between_ends
 }
 
 // A number that's `present` now, and rises by `slope` for each unit of shift.
@@ -122,36 +140,6 @@ pub fn Line.mul(self, factor: Fraction) -> Line {
   Line { present: @present.mul(factor), slope: @slope.mul(factor) }
 }
 
-// Returns the shifts at which the line is 0 or more. The answer is only right within the span.
-fn Line.where_not_negative(self, span: Span) -> Span {
-  claim every x: Rational {
-    if span.has(x) { result.has(x) == zero().at_most(@value_at(x)) }
-  }
-
-  proof level_line_stays(self)
-
-  root = fraction.quotient(@present.neg(), @slope) else {
-    return if @present.sign() < 0 { Span { from: :top } } else { Span {} }
-  }
-
-  prove every x: Rational {
-    zero().at_most(@value_at(x))
-      == if zero().less_than(@slope.value()) {
-        root.value().at_most(x)
-      } else {
-        x.at_most(root.value())
-      }
-  } by {
-    rational.sign_of_line(@present.value(), @slope.value(), root.value(), x)
-  }
-
-  if @slope.sign() > 0 {
-    Span { from: span.side_of(root) else :just_below(root.reduced()) }
-  } else {
-    Span { until: span.side_of(root) else :just_above(root.reduced()) }
-  }
-}
-
 pub fn Line.is_zero_throughout(self, span: Span) -> Bool {
   claim every x: Rational {
     if result and span.has(x) { @value_at(x) == zero() }
@@ -188,7 +176,7 @@ pub fn Picks.list(self) -> List<Pick> {
 // One plan, and what it's worth. A piece starts where the one before it ends.
 pub data Piece { until: Cut, worth: Line, picks: Frozen<Picks> }
 
-// The pieces are in order, and the last one ends at the top.
+// The pieces are in order, and the last one ends above all shifts.
 pub type Curve = List<Piece>
 
 // A worth that never moves, with nothing to pick.
@@ -200,7 +188,7 @@ pub fn flat(worth: Fraction) -> Curve {
 
   line = Line { present: worth, slope: Fraction.whole(0) }
   proof level_line_stays(line)
-  [Piece { until: :top, worth: line, picks: Frozen.of(Picks.empty) }]
+  [Piece { until: :above_all, worth: line, picks: Frozen.of(Picks.empty) }]
 }
 
 // A curve as it looks from before the branch that leads to it, which is at `at` in its node.
@@ -273,7 +261,7 @@ fn higher(first: [Piece], second: [Piece]) -> Curve {
   claim every x: Rational { is_higher_at(result, first, second, x) }
 
   var merged = Curve(), i: Size = 0, j: Size = 0
-  var from = Cut.bottom, previous: Source? = none
+  var from = Cut.below_all, previous: Source? = none
   while i < first.size and j < second.size {
     invariant i <= first.size and j <= second.size and ends_at(merged, from)
     invariant previous is none
@@ -293,7 +281,7 @@ fn higher(first: [Piece], second: [Piece]) -> Curve {
     } else if from.precedes(lead.until) {
       (Source.first(i), lead.until)
     } else {
-      (Source.second(j), Cut.top)
+      (Source.second(j), Cut.above_all)
     }
 
     until = earlier(change, span.until)
@@ -353,7 +341,7 @@ fn sum(first: [Piece], second: [Piece]) -> Curve {
   claim every x: Rational { is_sum_at(result, first, second, x) }
 
   var merged = Curve(), i: Size = 0, j: Size = 0
-  spec var from = Cut.bottom
+  spec var from = Cut.below_all
   while i < first.size and j < second.size {
     invariant every x: Rational { is_sum_so_far(merged, from, first, i, second, j, x) }
 
@@ -385,10 +373,10 @@ fn sum(first: [Piece], second: [Piece]) -> Curve {
 
 pub spec fn Cut.is_below(self, x: Rational) -> Bool {
   match self {
-    :bottom => true
+    :below_all => true
     :just_below(shift) => shift.value().at_most(x)
     :just_above(shift) => shift.value().less_than(x)
-    :top => false
+    :above_all => false
   }
 }
 

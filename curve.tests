@@ -17,7 +17,8 @@ fn envelope(lines: Lines) -> Curve {
 fn shifts() -> List<Fraction> { List.filled_by(241, n => Fraction(n - 120, 24)) }
 
 fn piece_for(curve: Curve, shift: Fraction) -> Piece {
-  curve.first_where(each => Cut.just_below(shift).precedes(each.until)) else panic("it has no top")
+  curve.first_where(each => Cut.just_below(shift).precedes(each.until))
+    else panic("the last piece has no end")
 }
 
 fn Piece.positions(self) -> List<Int> { @picks.list().map(pick => Int(pick.at)) }
@@ -37,12 +38,12 @@ fn has_no_needless_piece(curve: Curve) -> Bool {
 test "cuts are ordered by their values, and then by their sides" {
   (low, high) = (Fraction(-1, 2), Fraction(1, 3))
   cuts: List<Cut> = [
-    :bottom,
+    :below_all,
     :just_below(low),
     :just_above(low),
     :just_below(high),
     :just_above(high),
-    :top,
+    :above_all,
   ]
   (i, j) = (each(0..6), each(0..6))
   expect cuts[i].precedes(cuts[j]) == (i < j)

@@ -127,7 +127,7 @@ pub proof fn each_value_has_its_range(tree: Tree, name: Text, value: Fraction) {
 
 // Returns the range for a span that lies within one piece.
 fn Tree.range_of(self, piece: Piece, name: Str, present: Fraction, span: Span) -> Range {
-  proved require span.from is not :top, span.until is not :bottom
+  proved require span.from is not :above_all, span.until is not :below_all
   claim every value: Rational {
     @is_range_of(result, piece, name, span, value, value.minus(present.value()))
   } by {

@@ -35,6 +35,19 @@ pub proof fn level_line_stays(line: Line) {
   }
 }
 
+proof fn sign_changes_at_the_root(line: Line, root: Rational) {
+  spec slope = line.slope.value()
+
+  require slope != zero(), root.times(slope) == line.present.value().negated()
+
+  claim every x: Rational {
+    zero().at_most(line.value_at(x))
+      == if zero().less_than(slope) { root.at_most(x) } else { x.at_most(root) }
+  } by {
+    rational.sign_of_line(line.present.value(), slope, root, x)
+  }
+}
+
 spec fn Piece.goes_through(self, outer: Piece, at: Int, payoff: Line) -> Bool {
   identical(outer.until, @until)
     and outer.picks is :one(pick)
@@ -62,7 +75,7 @@ proof fn same_cuts_have_the_same_place(a: [Piece], b: [Piece], x: Rational) {
 }
 
 spec fn ends_at(curve: [Piece], cut: Cut) -> Bool {
-  if curve.last() is some(last) { identical(last.until, cut) } else { cut is :bottom }
+  if curve.last() is some(last) { identical(last.until, cut) } else { cut is :below_all }
 }
 
 // A merge that has got as far as `from` is reading the piece at `at`.
