@@ -30,6 +30,12 @@ pub fn Unreduced.from_big(take top: Integer, take bottom: Integer) -> Unreduced 
   Unreduced { top, bottom }
 }
 
+// Two denominators are nearly all common if their common factor is at least this many times as long
+// as the rest of them. The number affects only speed, and isn't finely tuned. But 1 is too low:
+// with only half in common, as in a discounted tree, reducing late costs more than reducing at
+// once.
+const min_common_ratio = 8
+
 // The sum is only left unreduced if the denominators are nearly all common. Otherwise they could
 // pile up, as in 1/2 + 1/6 + 1/12 + …, whose totals are all short.
 pub fn Unreduced.add(take self, take other: Unreduced) -> Unreduced {
@@ -42,7 +48,7 @@ pub fn Unreduced.add(take self, take other: Unreduced) -> Unreduced {
 
   (mine, theirs, common) = cancel(@bottom, other.bottom)
   unshared_bits = mine.magnitude.bit_length() + theirs.magnitude.bit_length()
-  if common.magnitude.bit_length() < 8 * unshared_bits {
+  if common.magnitude.bit_length() < min_common_ratio * unshared_bits {
     return Unreduced(@reduced().add(other.reduced()))
   }
 
