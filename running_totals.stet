@@ -30,11 +30,10 @@ fn round(top: Integer, bottom: Integer, whole: Integer) -> Rounded {
 fn Rounded.is_beside(self, units: Integer) -> Bool {
   claim result == @spec_is_beside(units.value())
 
-  excess = units.sub(@units).to_int()
-  match @way {
-    :exact => excess == 0
-    :down => excess == 0 or excess == 1
-    :up => excess == 0 or excess == -1
+  units.compare(@units) == 0 or match @way {
+    :exact => false
+    :down => units.compare(@units.add_int(1)) == 0
+    :up => units.compare(@units.sub_int(1)) == 0
   }
 }
 
