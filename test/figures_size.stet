@@ -2,10 +2,7 @@
 // test's.
 import decisions { Amount, End, Event, Fraction, Option, Tree }
 import tasks
-
-fn check(holds: Bool, what: Str) {
-  if not holds { panic("wrong {what}") }
-}
+import ./support { check }
 
 // Option k pays 2k times x, less k squared, so it wins when x is nearest to k.
 fn many_ranges(count: Size) {

@@ -1,10 +1,7 @@
 // Runs the sizes that README.md gives through a built program, whose stack isn't a test's.
 import decisions { Event, Fraction, Option, Tree }
 import tasks
-
-fn check(holds: Bool, what: Str) {
-  if not holds { panic("wrong {what}") }
-}
+import ./support { check, search_tree }
 
 // A single choice lies under levels that alternate between one option and one event.
 fn deep(depth: Size) {
@@ -31,20 +28,8 @@ fn deep(depth: Size) {
   check(changed != plan and changed.choice_after(path[1..]) == "stop", "changed plan")
 }
 
-// Each level has an outcome of its own, and they're all equally likely.
 fn search(depth: Size) {
-  var tree = Tree.end()
-  for left in 1..=depth {
-    tree = Tree.chance([
-      Event { label: "found", probability: Fraction(1, left) },
-      Event {
-        label: "not yet",
-        probability: Fraction(left - 1, left),
-        payoff: Fraction.whole(-1),
-        then: tree,
-      },
-    ])
-  }
+  tree = search_tree(depth)
 
   // Without a limit, a spread that kept its paths would fill the machine's memory.
   spread = tasks.isolated(limits: tasks.Limits { memory: 512 << 20 }, () => tree.spread())

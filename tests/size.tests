@@ -2,6 +2,7 @@
 
 import decisions { Event, Fraction, Option, Tree }
 import tasks
+import ../test/support { search_tree }
 
 test "a chance node can have many events" {
   count = 20_000
@@ -38,22 +39,9 @@ test "a tree can be thousands of levels deep" {
   expect tree.with_payoff(path, Fraction.whole(0)).best_plan().choice_after(path[1..]) == "stop"
 }
 
-// The leak is as likely to be in one place as another, and it costs 1 to move on to the next.
 test "the spread of a search through 10,000 places fits in 64 MB" {
   places = 10_000
-  var tree = Tree.end()
-  for left in 1..=places {
-    tree = Tree.chance([
-      Event { label: "found", probability: Fraction(1, left) },
-      Event {
-        label: "not yet",
-        probability: Fraction(left - 1, left),
-        payoff: Fraction.whole(-1),
-        then: tree,
-      },
-    ])
-  }
-
+  tree = search_tree(places)
   spread = tasks.isolated(limits: tasks.Limits { memory: 64 << 20 }, () => tree.spread())
   expect spread.map(share => share.payoff)
     == List.filled_by(places, at => Fraction.whole(at + 1 - places))

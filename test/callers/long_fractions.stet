@@ -1,9 +1,6 @@
 // Trees whose fractions have thousands of digits. test/long_fractions.sh times each of them.
 import decisions { Amount, End, Event, Fraction, Option, Tree }
-
-fn check(holds: Bool, what: Str) {
-  if not holds { panic("wrong {what}") }
-}
+import ../support { check }
 
 // Keeping the machine on day d pays x - d, and then it may fail. So it's worth keeping until day x.
 fn keep_or_sell(days: Size) {
