@@ -167,6 +167,16 @@ pub fn winner(candidates: [Candidate], score: fn(Candidate) -> i128) -> Candidat
   candidates[at]
 }
 
+// The first of the plans with the highest expected payoff.
+pub fn Sketch.best(self) -> Candidate { winner(@candidates(), candidate => candidate.worth()) }
+
+// The plan's endings combined by payoff, from lowest to highest, with no paths.
+pub fn Candidate.spread(self) -> List<Ending> {
+  var chances = Map<Int, Int>()
+  for ending in @endings { chances.get_or_insert(ending.payoff, 0) += ending.chance }
+  chances.keys().sorted().map(payoff => Ending { path: [], payoff, chance: chances[payoff] })
+}
+
 // The plan's worth if the payoff at `path` moved by top / bottom parts, times `bottom`.
 pub fn Candidate.worth_if_moved(self, path: [Text], top: i128, bottom: i128) -> i128 {
   @endings.sum(ending => {

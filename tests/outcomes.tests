@@ -31,18 +31,16 @@ test "the spread is sorted, combines equal totals and leaves out what can't happ
 
 test "the outcomes are the endings of the best plan" (seed: u64) {
   sketch = model.random_sketch(seed, each(model.Style.all))
-  endings = model.winner(sketch.candidates(), candidate => candidate.worth()).endings
+  best = sketch.best()
   tree = sketch.tree()
-  expect tree.outcomes() == endings.map(ending => Outcome {
+  expect tree.outcomes() == best.endings.map(ending => Outcome {
     path: ending.path,
     payoff: Fraction(ending.payoff, model.parts),
     probability: Fraction(ending.chance, model.certain),
   })
 
-  var chances = Map<Int, Int>()
-  for ending in endings { chances.get_or_insert(ending.payoff, 0) += ending.chance }
-  expect tree.spread() == chances.keys().sorted().map(payoff => Share {
-    payoff: Fraction(payoff, model.parts),
-    probability: Fraction(chances[payoff], model.certain),
+  expect tree.spread() == best.spread().map(total => Share {
+    payoff: Fraction(total.payoff, model.parts),
+    probability: Fraction(total.chance, model.certain),
   })
 }

@@ -40,7 +40,7 @@ test "nothing is planned after an event that can't happen" {
 
 test "the plan is the first of the best, among all plans" (seed: u64) {
   sketch = model.random_sketch(seed, each(model.Style.all))
-  best = model.winner(sketch.candidates(), candidate => candidate.worth())
+  best = sketch.best()
   tree = sketch.tree()
   expect tree.best_plan() == best.plan
   expect tree.expected_payoff == Fraction(best.worth(), model.certain * model.parts)
@@ -48,7 +48,7 @@ test "the plan is the first of the best, among all plans" (seed: u64) {
 
 test "choice_after names the next step toward the plan's endings, and nothing else" (seed: u64) {
   sketch = model.random_sketch(seed, each(model.Style.all))
-  endings = model.winner(sketch.candidates(), candidate => candidate.worth()).endings
+  endings = sketch.best().endings
   plan = sketch.tree().best_plan()
   for path in sketch.paths_and_near_misses() {
     if sketch.node_at(path) is some(:choice(_))

@@ -138,14 +138,8 @@ test "a report shows the best plan's endings" (
   for_payoffs: Places,
 ) {
   sketch = model.random_sketch(seed, each(model.Style.all))
-  endings = model.winner(sketch.candidates(), candidate => candidate.worth()).endings
+  best = sketch.best()
   tree = sketch.tree()
-  check(tree.outcomes_text(for_chances, for_payoffs), endings, for_chances, for_payoffs)
-
-  var chances = Map<Int, Int>()
-  for ending in endings { chances.get_or_insert(ending.payoff, 0) += ending.chance }
-  totals = chances.keys()
-    .sorted()
-    .map(payoff => model.Ending { path: [], payoff, chance: chances[payoff] })
-  check(tree.spread_text(for_chances, for_payoffs), totals, for_chances, for_payoffs)
+  check(tree.outcomes_text(for_chances, for_payoffs), best.endings, for_chances, for_payoffs)
+  check(tree.spread_text(for_chances, for_payoffs), best.spread(), for_chances, for_payoffs)
 }
