@@ -68,7 +68,7 @@ test "a chance node has to total one whatever its figures' values" {
   ]) succeeds
 }
 
-test "the old refusals apply to the present values" {
+test "probabilities are refused if their present values are negative, or don't total one" {
   p = figure("p", "11/10")
   expect gamble(p, Amount.whole(0)) fails :negative_probability("lose")
   expect Tree.chance([Event("a", p), Event("b", Amount.whole(2).sub(p))]) fails :total_is_not_one(_)
@@ -146,7 +146,7 @@ test "however it's changed, a tree gives the answers of one with the numbers wri
   seed: u64,
 ) {
   var rng = random.new(seed), values = formulas.first_values()
-  var sketch = formulas.random_sketch(edit rng, each(formulas.Style.all))
+  var sketch = formulas.random_sketch(edit rng, each(formulas.FormulaStyle.all))
   var tree = sketch.tree(values)
   for _ in 0..8 {
     plain = sketch.written_in(values)

@@ -1,5 +1,5 @@
-// A slow model of figures, written from the ticket. It keeps each number as the formula that its
-// author wrote, and works every one out afresh to make a tree that has no figures.
+// A slow model of figures. It keeps each number as the formula that its author wrote, and works
+// every one out afresh to make a tree that has no figures. The model of plans is in model.tests.
 
 import decisions { Amount, Event, Figure, Fraction, Option, Tree }
 import random
@@ -12,16 +12,16 @@ pub type Values = Map<Text, Fraction>
 // A name may be in several terms, and a multiple may be 0.
 pub data Formula { fixed: Fraction, terms: List<(Text, Fraction)> = [] }
 
-pub type Sketch = end | choice(List<Branch>) | chance(List<Branch>)
+pub type FormulaSketch = end | choice(List<FormulaBranch>) | chance(List<FormulaBranch>)
 
 // An option's probability is 1. No two branches of a tree have the same label.
-pub data Branch { label: Text, probability: Formula, payoff: Formula, then: Sketch }
+pub data FormulaBranch { label: Text, probability: Formula, payoff: Formula, then: FormulaSketch }
 
 // In a linear tree, a figure that's in an event's probability isn't in its payoff or after it.
-pub table Style | levels: Int | max_branches: Int | is_linear: Bool {
-  linear        | 4           | 3                 | true
-  wide          | 2           | 7                 | true
-  unrestricted  | 3           | 3                 | false
+pub table FormulaStyle | levels: Int | max_branches: Int | is_linear: Bool {
+  linear               | 4           | 3                 | true
+  wide                 | 2           | 7                 | true
+  unrestricted         | 3           | 3                 | false
 }
 
 pub fn first_values() -> Values {
@@ -32,11 +32,17 @@ pub fn random_value(edit rng: random.Rng) -> Fraction { Fraction(rng.below(25) -
 
 // The tree is valid at `first_values`. Its numbers are small, so ties are common, and so are events
 // that can't happen.
-pub fn random_sketch(edit rng: random.Rng, style: Style) -> Sketch {
+pub fn random_sketch(edit rng: random.Rng, style: FormulaStyle) -> FormulaSketch {
   random_node(edit rng, style, style.levels, "", names)
 }
 
-fn random_node(edit rng: random.Rng, style: Style, levels: Int, at: Str, usable: [Text]) -> Sketch {
+fn random_node(
+  edit rng: random.Rng,
+  style: FormulaStyle,
+  levels: Int,
+  at: Str,
+  usable: [Text],
+) -> FormulaSketch {
   if levels == 0 or (at != "" and rng.below(levels + 2) == 0) { return :end }
 
   count = 1 + rng.below(style.max_branches)
@@ -47,7 +53,7 @@ fn random_node(edit rng: random.Rng, style: Style, levels: Int, at: Str, usable:
     random_probabilities(edit rng, count, usable)
   }
 
-  var branches = List<Branch>()
+  var branches = List<FormulaBranch>()
   for position, probability in probabilities {
     label = "{at}{position}"
     left = usable.filter(name => not (style.is_linear and probability.follows(name)))
@@ -57,7 +63,7 @@ fn random_node(edit rng: random.Rng, style: Style, levels: Int, at: Str, usable:
     }
 
     then = random_node(edit rng, style, levels - 1, label, left)
-    branches.push(Branch { label, probability, payoff, then })
+    branches.push(FormulaBranch { label, probability, payoff, then })
   }
 
   if is_choice { :choice(branches) } else { :chance(branches) }
@@ -103,7 +109,7 @@ pub fn Formula.amount(self, values: Values) -> Amount {
   total
 }
 
-pub fn Sketch.tree(self, values: Values) -> Tree fails decisions.Refusal {
+pub fn FormulaSketch.tree(self, values: Values) -> Tree fails decisions.Refusal {
   match self {
     :end => Tree.end()
     :choice(branches) =>
@@ -121,7 +127,7 @@ pub fn Sketch.tree(self, values: Values) -> Tree fails decisions.Refusal {
   }
 }
 
-pub fn Sketch.written_in(self, values: Values) -> Tree fails decisions.Refusal {
+pub fn FormulaSketch.written_in(self, values: Values) -> Tree fails decisions.Refusal {
   match self {
     :end => Tree.end()
     :choice(branches) => Tree.choice(branches.map(b => Option {
@@ -138,37 +144,37 @@ pub fn Sketch.written_in(self, values: Values) -> Tree fails decisions.Refusal {
   }
 }
 
-pub fn Sketch.all_branches(self) -> List<Branch> {
+pub fn FormulaSketch.all_branches(self) -> List<FormulaBranch> {
   (:choice(branches) | :chance(branches)) = self else return []
   branches + branches.flat_map(branch => branch.then.all_branches())
 }
 
-pub fn Sketch.figures(self, values: Values) -> List<Figure> {
+pub fn FormulaSketch.figures(self, values: Values) -> List<Figure> {
   terms = @all_branches().flat_map(branch => branch.probability.terms + branch.payoff.terms)
   used = names.filter(name => terms.any(term => term.0 == name))
   used.map(name => Figure { name, value: values[name] })
 }
 
-pub fn Sketch.negative_events(self, values: Values) -> List<Text> {
+pub fn FormulaSketch.negative_events(self, values: Values) -> List<Text> {
   @all_branches().filter(b => b.probability.at(values).sign() < 0).map(b => b.label)
 }
 
 // The events that have the figure in their probability, and again in their payoff or after them.
-pub fn Sketch.compounding_events(self, name: Str) -> List<Text> {
+pub fn FormulaSketch.compounding_events(self, name: Str) -> List<Text> {
   @all_branches().filter(b => b.compounds(name)).map(b => b.label)
 }
 
-fn Branch.compounds(self, name: Str) -> Bool {
+fn FormulaBranch.compounds(self, name: Str) -> Bool {
   later = @then.all_branches().flat_map(b => [b.probability, b.payoff])
   @probability.follows(name) and (@payoff.follows(name) or later.any(each => each.follows(name)))
 }
 
 // A label begins with the labels above it, each of which is one digit longer than the last.
-pub fn Sketch.paths(self) -> List<List<Text>> {
+pub fn FormulaSketch.paths(self) -> List<List<Text>> {
   @all_branches().map(b => List.filled_by(b.label.size, at => copy b.label[..at + 1]))
 }
 
-pub fn Sketch.fix_payoff(edit self, path: [Text], payoff: Fraction) {
+pub fn FormulaSketch.fix_payoff(edit self, path: [Text], payoff: Fraction) {
   if edit self is :choice(branches) | :chance(branches) {
     edit branch = branches.first_where(each => each.label == path[0]) else panic("it's a path")
     if path.size == 1 {

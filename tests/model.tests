@@ -1,6 +1,6 @@
-// A slow model, written from the spec. It lists every plan that a tree allows and works each one
-// out forward from the root, in plain integers. It never folds, and uses none of the package's
-// arithmetic.
+// A slow model of plans, written from SPEC.md. It lists every plan that a tree allows and works
+// each one out forward from the root, in plain integers. It never folds, and uses none of the
+// package's arithmetic. The model of figures is in formulas.tests.
 
 import big { Integer }
 import decisions { Event, Fraction, Option, Plan, Response, Tree }

@@ -205,7 +205,7 @@ fn values_to_try(ranges: [Range]) -> List<Fraction> {
 
 test "the ranges agree with trees that have each value written in" (seed: u64) {
   var rng = random.new(seed)
-  sketch = formulas.random_sketch(edit rng, each(formulas.Style.all))
+  sketch = formulas.random_sketch(edit rng, each(formulas.FormulaStyle.all))
   first = formulas.first_values()
   tree = sketch.tree(first)
   for Figure { name, value: present } in sketch.figures(first) {
