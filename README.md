@@ -69,7 +69,7 @@ fn main() {
   price = Amount.figure("price", Fraction.whole(900))
   p = Amount.figure("p", Fraction(3, 5))
   repair = Tree.chance([
-    Event("holds", p),
+    Event("holds", copy p),
     Event("breaks", Amount.whole(1).sub(p), Amount.whole(-100).sub(price)),
   ])
 
