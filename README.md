@@ -1,11 +1,26 @@
 # decisions
 
-A Stet package that folds a tree of choices and chance events into a best plan, its spread of
-outcomes, and the break-even points at which the plan would change. Payoffs and probabilities are
-exact fractions of any size, so a tie is really a tie. They can also follow named figures, such as a
-price, and then you can ask over which ranges of a figure each plan wins.
+This Stet package helps you decide what to do when the result depends partly on chance. You describe
+your options, the events that might follow them, and what each one pays or costs, as a decision tree.
+The package finds the plan that pays best on average, and the chance of each way that it can turn out.
+It also finds each payoff's *break-even point*, past which a different plan wins. All of its arithmetic
+is in exact fractions of any size, so a tie is really a tie.
 
-Add it to a program with `stet add PATH/TO/THIS/FOLDER local/decisions`.
+## Finding the best plan
+
+A pump is failing, and you have to decide whether to replace it or repair it. A new pump costs 900. A
+repair costs 400, but there's a 2 in 5 chance that the pump breaks again, which costs 1,000 more.
+
+To weigh that decision, make a program and add the package to it:
+
+```sh
+stet new pump tool empty
+cd pump
+stet add PATH/TO/THIS/FOLDER local/decisions
+```
+
+Then put this in src/main.stet, and run it with `stet run`. It builds the tree from its leaves up, and
+writes each cost as a negative payoff.
 
 ```stet
 import local/decisions { Event, Fraction, Option, Tree }
@@ -33,7 +48,10 @@ choose repair, and expect -800
 the plan changes if repair > breaks pays -1250 or less
 ```
 
-demo/main.stet adds the option of testing first. Run it with `stet run demo/main.stet`.
+Repairing is the better plan, since it costs 800 on average. It stays better until a second breakdown
+costs 1,250. At that point the two options tie, and a tie goes to the one that's listed first.
+
+demo/main.stet adds the option of testing first. Run it from this folder with `stet run demo/main.stet`.
 
 ## Reports
 
@@ -46,8 +64,9 @@ the chances, and then for the payoffs. In the demo, `tree.outcomes_text(1, 2)` i
 50.0% for -950.00: test > worn > replace
 ```
 
-The percentages always total exactly 100. Each is rounded to the nearest if that gives 100, and
-otherwise the closest calls go the other way, so three thirds read 33.4%, 33.3% and 33.3%.
+The percentages always total exactly 100. A chance that fits in the places is shown exactly. Of the
+others, those that are nearest to the next percentage up are rounded up, as many as it takes to total 100,
+and the rest are rounded down. So three thirds read 33.4%, 33.3% and 33.3%.
 
 A line's running total is its percentage plus all those above it, and is always less than one in the
 last place from the exact running total. Where the rounding above wouldn't manage that, each exact running
@@ -59,8 +78,14 @@ An LF, a CR or a CR LF in a label is shown as a space.
 ## Figures
 
 A break-even point moves one branch. If a number is on several branches, or is a probability, make it
-a figure. An `Amount` is a fixed amount plus exact multiples of figures, and `Option(…)` and `Event(…)`
-make branches from amounts. Those mix freely with branches that are written as above.
+a *figure*, which is a number with a name. You can then set it everywhere at once, or ask over which
+ranges of it each plan wins.
+
+An `Amount` is a fixed amount plus exact multiples of figures, and `Option(…)` and `Event(…)` make
+branches from amounts. Those mix freely with branches that are written as above.
+
+This program asks how likely the pump's repair has to be to hold, for it to be worth trying. A second
+breakdown now costs 100 plus the price of a new pump.
 
 ```stet
 import local/decisions { Amount, Event, Fraction, Option, Tree }
@@ -119,44 +144,69 @@ payoff, and a branch with no `then` ends there. A *path* is the labels from the 
 | `Option(label, payoff, then)`, `Event(label, probability, payoff, then)` | A branch whose numbers are amounts. You can leave out `then`, and an event's `payoff`. |
 | `Fraction(3, 5)`, `Fraction.whole(7)`, `Fraction.parse("12.5%")` | A number. `parse` also reads `-0.75` and `3/4`. Fractions have `add`, `sub`, `mul`, `div`, `compare`, `to_fixed(places)` and `to_float()`. |
 
-## Large trees
+## Will my tree fit?
 
-A shallow tree of a million branches takes a few seconds and about 1.5 GB to build and analyze. Depth
-costs more:
+A shallow tree of a million branches takes a few seconds and about 1.5 GB to build and analyze. No tree
+is refused for its size, but four things cost more than its count of branches suggests: depth, subtrees
+that are used twice, long fractions and many ranges. The tables give sizes that were measured by hand.
 
-- Each outcome and break-even point carries its whole path. With an outcome at each of 10,000 levels,
-  `outcomes` takes 2 GB, and twice the depth takes four times as much. `break_evens` grows in the same
-  way, and so does a printed plan's indentation. `spread` needs only 24 MB for that tree.
-- Exact probabilities get longer as they're multiplied. After 3,650 chances of 99.9% in a row, `spread`
-  takes about a second to add up the outcomes that pay the same, and after 7,300 about 7.
-- The walks are recursive. 100,000 levels fit on a program's stack, and 150,000 can end in a panic.
-- A subtree that you use twice is copied, and counts twice. So 23 rounds, each with two events that both
-  lead to the next round, are 17 million branches and take 6 GB.
+### Depth and reused subtrees
 
-A chance node with an event for each count of buyers among 10,000 customers takes half a second to make,
-and as long for each change. Its reports take 10 seconds. Other sums of its probabilities are slower:
-`spread` takes 45 seconds if the events all pay the same, and `ranges` takes 90 if they follow the figure.
+**100,000 levels fit on a program's stack, and 150,000 can end in a panic,** since the walks are recursive.
 
-`spread_text` takes about 0.2 seconds for 100,000 lines, and 2 for a million. `outcomes_text` needs the
-memory of `outcomes`, and that of its text.
+Each outcome and break-even point carries its whole path. So with an outcome at every level, twice the
+depth takes four times the memory in `outcomes` and `break_evens`, and a printed plan's indentation grows
+in the same way. `outcomes_text` needs the memory of `outcomes`, and that of its text. `spread` and
+`spread_text` keep no paths. A subtree that you use twice is copied, and counts twice.
 
-`ranges` takes under a tenth of a second for 1,000 options that each win somewhere, and about 3 seconds
-for 100,000, or for a shallow tree of a million branches with 1,000 ranges. Each range carries its whole
-plan, so many ranges with large plans cost more. A keep-or-sell tree of 3,650 days, with a range for
-each day, takes 6 seconds and 650 MB, and 3,000 events that each lead to a choice with a boundary of
-its own take 1.5 GB. With a 0.1% chance of failure each day, a keep-or-sell tree takes 13 seconds and
-560 MB for 1,825 days, and 100 seconds and 2.2 GB for 3,650.
+| Tree | Job | Cost |
+|-|-|-|
+| 10,000 levels, with an outcome at each | `outcomes` | 2 GB |
+| | `spread` | 24 MB |
+| 100,000 different totals | `spread_text` | 0.2 s |
+| A million different totals | `spread_text` | 2 s |
+| 23 rounds of two events that both lead to the next round, which is 17 million branches | Building it | 6 GB |
 
-These are slow too:
+### Long fractions
 
-- **A long keep-or-sell option that never wins.** `ranges` still works out all of its boundaries. That
-  takes 4 seconds and 220 MB for 3,650 days, and 40 seconds and 1.9 GB for 10,950.
-- **Daily discounting.** With a 99.9% chance of going on each day, and payoffs discounted by 7300/7301, a
-  keep-or-sell tree of 7,300 days takes 33 seconds to build, 30 for `spread` and 20 for its deepest
-  `break_even`, in 1 GB. With a range for each day, `ranges` takes 2 seconds for 365 days, 15 for 730, and
-  over four minutes for 1,825.
-- **More places after a long run of chances.** After 7,300 chances of 99.9% in a row, each with a total of
-  its own, `spread_text` takes 2 seconds with one place for the chances, and 8 with four.
+Exact probabilities get longer as they're multiplied, which slows long runs of chance events, and wide
+nodes whose probabilities are products. In these tables, a *keep-or-sell* tree has a choice on each day
+between keeping a machine and selling it. *With failures*, the machine has a 0.1% chance of failing each
+day. A *discounted* one has those failures, and also discounts its payoffs by 7300/7301 a day.
+
+| Tree | Job | Cost |
+|-|-|-|
+| 3,650 chances of 99.9% in a row, whose outcomes pay the same | `spread` | 1 s |
+| 7,300 such chances | `spread` | 7 s |
+| 7,300 such chances, each with a total of its own | `spread_text`, with one place for chances | 2 s |
+| | `spread_text`, with four places | 8 s |
+| One node, with an event for each count of buyers among 10,000 customers | Building it, or each change | 0.5 s |
+| | Its reports | 10 s |
+| | `spread`, if the events all pay the same | 45 s |
+| | `ranges`, if their payoffs follow the figure | 90 s |
+| Discounted keep-or-sell, 7,300 days | Building it | 33 s, 1 GB |
+| | `spread` | 30 s, 1 GB |
+| | Its deepest `break_even` | 20 s, 1 GB |
+
+### Many ranges
+
+Each range carries its whole plan, so many ranges with large plans cost more. `ranges` also works out all
+the boundaries within an option, even if that option never wins.
+
+| Tree | Size | Cost of `ranges` |
+|-|-|-|
+| One choice, whose options each win somewhere | 1,000 options | Under 0.1 s |
+| | 100,000 options | 3 s |
+| A shallow tree with 1,000 ranges | A million branches | 3 s |
+| Events that each lead to a choice with a boundary of its own | 3,000 events | 1.5 GB |
+| Keep-or-sell, with a range for each day | 3,650 days | 6 s, 650 MB |
+| The same, with failures | 1,825 days | 13 s, 560 MB |
+| | 3,650 days | 100 s, 2.2 GB |
+| The same, discounted | 365 days | 2 s |
+| | 730 days | 15 s |
+| | 1,825 days | Over 4 minutes |
+| Keep-or-sell, as an option that never wins | 3,650 days | 4 s, 220 MB |
+| | 10,950 days | 40 s, 1.9 GB |
 
 ## What's proved
 
@@ -165,6 +215,8 @@ figures, a payoff or a probability means its amount at the figures' present valu
 
 They're about the answer that a call gives. It isn't proved that a call finishes: that it doesn't panic,
 or run out of time, memory or stack, is only tested.
+
+### Plans and outcomes
 
 - The best plan takes one of the options at each choice that it reaches, and responds to every event.
   Its expected payoff is the one reported, and no other plan's is higher.
@@ -178,6 +230,9 @@ or run out of time, memory or stack, is only tested.
 - The spread lists each total that the plan can pay once, from lowest to highest, with the combined
   probability of the outcomes that pay it.
 - The probabilities of the outcomes add up to exactly one, and so do those of the spread.
+
+### Reports as text
+
 - A report has one line for each outcome or total, in the order of the exact list. A line feed comes
   between the lines and nowhere else, even if a label holds one. Rarer line breaks in a label, such as a
   vertical tab or U+2028, are left in.
@@ -185,12 +240,18 @@ or run out of time, memory or stack, is only tested.
   less than one in its last place. So a chance that fits is shown exactly.
 - A report's percentages, as they're written, total exactly 100. Each running total of them is less
   than one in the last place from the exact one.
+
+### Break-even points
+
 - `with_payoff` changes the one payoff to a fixed amount, and leaves the rest of the tree as it was.
 - Whatever amount you give `with_payoff`, a different plan wins exactly when the break-even point's
   `is_passed_by(amount)` says so, even at the point itself. If there's no point, no amount changes the
   plan. `distance` and `direction` say how far the point is from the present payoff, and which way.
 - Every point in `break_evens` is right in that way, and no payoff that has one is left out.
 - `break_even` and `with_payoff` refuse a path exactly when it names no branch.
+
+### Nodes, figures and ranges
+
 - A chance node is accepted exactly when its probabilities total one, none is negative, its labels
   differ, no name has two values in it, no number with a figure has been overwritten with another, and each
   figure's multiples in its probabilities total zero. It then holds the events just as they were given. A
@@ -210,6 +271,9 @@ or run out of time, memory or stack, is only tested.
 - `ranges` fails with `NoSuchFigure` exactly when the tree has no such figure, and with
   `CompoundedFigure` exactly when the figure moves both an event's probability and that event's payoff or
   something after it.
+
+### Fractions
+
 - Making fractions from integers, and adding, subtracting, multiplying, dividing and comparing them,
   is exact. That a common divisor really divides is checked on every call.
 
@@ -238,8 +302,8 @@ The proofs rely on the claims of Stet's own packages `big` and `std`.
   "Figures" and a program that makes every call. slow/release_each_call.sh, which is run by hand, tries the
   demo and each call alone.
 - That the memory for `best_plan`, `spread`, `spread_text`, `break_even` and `with_payoff` grows in
-  proportion to the tree, while its fractions stay short (tests/memory.tests). The figures above were
-  measured by hand.
+  proportion to the tree, while its fractions stay short (tests/memory.tests).
+- That the two programs above print just what's shown, and check with no warning (test/readme.sh).
 
 Plans, outcomes, spreads, reports and break-even points are also compared on random trees with a model
 that tries every plan (tests/model.tests). Those trees have up to nine branches at a node, mixed
@@ -248,3 +312,5 @@ fractions, frequent ties, and labels that are easy to confuse.
 Random trees with figures are compared with the same trees that have the numbers written in
 (tests/formulas.tests). That's done after each of a run of settings and replaced payoffs, and at and on
 both sides of every range's ends.
+
+To check all of this yourself, run `stet prove --thorough`, and then `stet test --thorough --scripts`.
