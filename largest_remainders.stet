@@ -74,10 +74,6 @@ fn shares_by_largest_remainders(chances: [Fraction], whole: Integer) -> List<Int
     invariant shares.size == chances.size
       and shares.sum(share => share.value()) == size - left.value()
 
-    invariant every i, share in shares {
-      share.value() >= 0 and is_near(share.value(), size, chances[i].value())
-    }
-
     invariant every j in rank..losses.size {
       losses[j].at < shares.size
         and is_near(shares[losses[j].at].value() + 1, size, chances[losses[j].at].value())

@@ -88,7 +88,11 @@ fn estimate_totals(chances: [Fraction], whole: Integer) -> List<Rounded?> {
   var estimates = List<Rounded?>(), low = Integer.from_int(0)
   for at, chance in chances {
     invariant estimates.size == at
+
+    // The exact total so far is from `low` to `low + at` grains.
     invariant lies_between(total(chances[..at]), low.value(), low.value() + at, grains.value())
+
+    // Each estimate so far is what the exact total would round to.
     invariant every i in 0..at {
       if estimates[i] is some(rounded) { rounded.is_of(total(chances[..i + 1]), whole.value()) }
     }

@@ -97,7 +97,6 @@ fn add_multiples(a: NameMap, b: NameMap) -> NameMap {
     multiple_of(sum, name) == multiple_of(a, name).plus(multiple_of(b, name))
   } by {
     rational.identities(multiple_of(larger, name))
-    prove multiple_of(sum, name) == multiple_of(larger, name).plus(multiple_of(smaller, name))
     rational.commutes(multiple_of(a, name), multiple_of(b, name))
   }
 

@@ -35,8 +35,6 @@ proof fn bounds_advance(chances: [Fraction], at: Int, low: Int, down: Int, whole
 
   claim lies_between(total(chances[..at + 1]), low + down, low + down + at + 1, whole)
 
-  rational.order_of_ratios(down, whole, top, bottom)
-  rational.order_of_ratios(top, bottom, down + 1, whole)
   bounds_add(total(chances[..at]), low, low + at, chances[at].value(), down, down + 1, whole)
 }
 
@@ -95,7 +93,6 @@ proof fn only_neighbors_are_near(rounded: Rounded, x: Rational, whole: Int, unit
   // other.
   order_follows_the_nearest(nearest, x, whole, units - 1)
   order_follows_the_nearest(nearest, x, whole, units + 1)
-  rational.order_is_total(x, ratio(nearest, whole))
 }
 
 proof fn order_follows_the_nearest(nearest: Int, x: Rational, whole: Int, units: Int) {
@@ -111,10 +108,8 @@ proof fn order_follows_the_nearest(nearest: Int, x: Rational, whole: Int, units:
   rational.order_is_total(x, ratio(units, whole))
   if units < nearest {
     rational.order_of_ratios(2 * nearest - 1, 2 * whole, units, whole)
-    rational.order_is_transitive(ratio(2 * nearest - 1, 2 * whole), x, ratio(units, whole))
   } else {
     rational.order_of_ratios(2 * nearest + 1, 2 * whole, units, whole)
-    rational.order_is_transitive(ratio(2 * nearest + 1, 2 * whole), ratio(units, whole), x)
   }
 }
 
